@@ -1,0 +1,67 @@
+// A position in a log file, which can tell whether the file still has what was read from it.
+import io
+import ./lines { LineBuffer }
+
+pub const chunk_size = 1 << 20
+const tail_size = 4096
+
+pub type Cursor {
+  pub readonly offset: Size = 0,
+  // The bytes just before `offset`. A size can't show that a file was truncated if it has grown
+  // back since, so each read starts by reading these again.
+  tail: List<u8> = [],
+  // A writer that doesn't append keeps its offset after a truncation, which leaves a hole of zeros
+  // at the start of the file. This is true until the first other byte.
+  is_in_hole: Bool = true,
+  lines: LineBuffer = LineBuffer.new(),
+}
+
+pub fn Cursor.at_start() -> Cursor { Cursor {} }
+
+// Starts after the file's last newline, so that a line that's half written is later seen whole.
+pub fn Cursor.after_last_line(file: io.File) -> Cursor {
+  var end = file.size()
+  while end > 0 {
+    start = max(end - chunk_size, 0)
+
+    // If the file has just been truncated, all that's in it is new.
+    block = file.read_exact(start, end - start) else break
+    if block.find_last('\n') is some(newline) {
+      tail = copy block[..newline + 1].last_items(tail_size)
+      return Cursor { offset: start + newline + 1, tail, is_in_hole: false }
+    }
+
+    end = start
+  }
+
+  Cursor.at_start()
+}
+
+// Returns up to a chunk of what follows the cursor in a file of `size` bytes, without moving.
+// Returns none if the file doesn't have the bytes that came before the cursor.
+pub fn Cursor.peek(self, file: io.File, size: Int) -> List<u8>? {
+  if size < @offset { return none }
+  window = try file.read_exact(@offset - @tail.size, @tail.size + min(size - @offset, chunk_size))
+  copy try window.strip_prefix(@tail)
+}
+
+// Moves past bytes that `peek` returned, and returns the lines that they finish.
+pub fn Cursor.advance(edit self, bytes: [u8]) -> List<u8> {
+  @offset += bytes.size
+  @tail.extend(bytes.last_items(tail_size))
+  @tail = copy @tail.last_items(tail_size)
+  if not @is_in_hole { return @lines.add(bytes) }
+
+  hole_end = bytes.find_where(byte => byte != 0) else return []
+  @is_in_hole = false
+  @lines.add(bytes[hole_end..])
+}
+
+// Goes back to the start of a truncated file. An unfinished line is dropped, unless the same writer
+// is thought to be carrying on with it.
+pub fn Cursor.restart(edit self, keeps_unfinished_line: Bool) {
+  @offset = 0
+  @tail.clear()
+  @is_in_hole = true
+  if not keeps_unfinished_line { @lines = LineBuffer.new() }
+}
