@@ -1,0 +1,114 @@
+// Follows a log by its name, and gives each new line once.
+import file_details
+import io
+import logging
+import ./cursor { chunk_size }
+import ./source { Source }
+
+// A service may keep writing to a log that was rotated away, so those files stay open. Beyond this
+// many, the one that has been quiet longest is closed, or the descriptors would run out.
+const max_open_files = 128
+
+pub type Follower {
+  path: Path,
+  files: List<LogFile> = [],  // In the order that they had the log's name.
+  look_count: Size = 0,
+}
+
+type LogFile {
+  source: Source,
+  last_active_look: Size,
+  is_retired: Bool = false,  // It has been read since a newer file took the log's name.
+}
+
+pub data Look { lines: List<u8> = [], progress: Progress = :idle }
+
+pub type Progress =
+  | behind     // There may be unread lines that were written before the look began.
+  | caught_up  // There are none, but the log is active, so look again without waiting.
+  | idle
+
+// Skips the lines that the log already has. It needn't exist yet.
+pub fn Follower.start(path: Path) -> Follower {
+  var follower = Follower { path }
+  file = file_details.open_regular_file(path) catch io.Error { reason: :missing, .. } {
+    return follower
+  }
+
+  follower.files.push(LogFile { source: Source.from_end(file), last_active_look: 0 })
+  follower
+}
+
+// Returns the next finished lines, a few chunks at most.
+pub fn Follower.look(edit self) -> Look {
+  @look_count += 1
+  @open_new_file()
+  look = @read_files()
+  if look.progress is not :behind { @close_quiet_files() }
+  look
+}
+
+fn Follower.open_new_file(edit self) {
+  // A new log may be unreadable until its mode has been set, so the next look tries again.
+  file = file_details.open_regular_file(@path) catch _ { return }
+  @add_file(file)
+}
+
+// A file that's already being read keeps its position, so a rename there and back repeats nothing.
+fn Follower.add_file(edit self, take file: io.File) {
+  source = Source.from_start(file)
+  known = @files.find_where(each => each.source.identity.is_same_file(source.identity))
+  @files.push(LogFile {
+    source: if known is some(at) { @files.remove(at).source } else { source },
+    last_active_look: @look_count,
+  })
+}
+
+fn Follower.read_files(edit self) -> Look {
+  // The sizes are taken newest first, and the files are read oldest first. So if a writer moves on
+  // to a new file meanwhile, its last lines in the old one still come first.
+  var stats = List<io.Stat>()
+  for _, file in reverse @files { stats.push(file.source.stat()) }
+  stats.reverse()
+
+  var look = Look {}
+  for at, stat in stats {
+    reading = @files[at].source.peek(stat)
+    if reading is :truncated {
+      if @files[at].is_retired {
+        // It's being reused, perhaps for a copy of lines that have been examined.
+        @warn("a rotated file was truncated, so it's no longer followed")
+        _ = @files.remove(at)
+        return Look { ..look, progress: :behind }
+      }
+
+      logging.info("log was truncated", [("log", "{@path}")])
+    }
+
+    is_newest = at == stats.size - 1
+    edit file = @files[at]
+    look.lines.append(file.source.accept(reading))
+    :appended(bytes) = reading else return Look { ..look, progress: :behind }
+
+    file.is_retired = not is_newest
+    if not bytes.is_empty() {
+      file.last_active_look = @look_count
+      look.progress = :caught_up
+    }
+
+    if not file.source.has_read_all(stat) or look.lines.size > chunk_size {
+      return Look { ..look, progress: :behind }
+    }
+  }
+
+  look
+}
+
+fn Follower.close_quiet_files(edit self) {
+  while @files.size > max_open_files {
+    quietest = @files[..@files.size - 1].find_min_by(file => file.last_active_look)
+    _ = @files.remove(quietest else panic("there are rotated files"))
+  }
+}
+
+fn Follower.warn(self, message: LogLine) { logging.warn(message, [("log", "{@path}")]) }

@@ -1,0 +1,112 @@
+import system { Disks, FakeDisk, FakeLog }
+import ./service { append, rename, truncate }
+
+with Fs, Disk, Disks, FileInfo, FileControl = FakeDisk.new(), Log = FakeLog.new()
+
+fn follow(contents: Str) -> Follower {
+  append("log", contents)
+  var follower = Follower.start("log")
+  expect follower.new_lines() == ""
+  follower
+}
+
+fn Follower.new_lines(edit self) -> Text {
+  var lines = List<u8>()
+  loop {
+    look = @look()
+    lines.extend(look.lines)
+    if look.progress is :idle { return lines.utf8_lossy() }
+  }
+}
+
+test "a log that doesn't exist yet is read from its start" {
+  var follower = Follower.start("logs/log")
+  expect follower.new_lines() == ""
+  io.make_folders("logs")
+  append("logs/log", "a\n")
+  expect follower.new_lines() == "a\n"
+}
+
+test "a log that can't be read is refused at the start" {
+  io.make_folders("folder")
+  expect Follower.start("folder") fails io.Error { reason: :is_folder, .. }
+}
+
+test "a rotated log is finished before the new one, and is still followed afterward" {
+  var follower = follow("old\n")
+  append("log", "a\n")
+  rename("log", "log.1")
+  append("log", "c\n")
+  append("log.1", "b\n")
+  expect follower.new_lines() == "a\nb\nc\n"
+  append("log.1", "d\n")
+  expect follower.new_lines() == "d\n"
+}
+
+test "a long backlog in a rotated log comes before the new one" {
+  var follower = follow("")
+  backlog = "a line\n".repeat(chunk_size / 3)
+  append("log", backlog)
+  rename("log", "log.1")
+  append("log", "last\n")
+  expect follower.new_lines() == "{backlog}last\n"
+}
+
+test "a log that's renamed and put back isn't read again" {
+  var follower = follow("")
+  append("log", "a\n")
+  rename("log", "away")
+  append("log", "b\n")
+  expect follower.new_lines() == "a\nb\n"
+  rename("away", "log")
+  append("log", "c\n")
+  expect follower.new_lines() == "c\n"
+}
+
+test "each file finishes its own lines" {
+  var follower = follow("rea")
+  rename("log", "log.1")
+  append("log", "dy\n")
+  expect follower.new_lines() == "dy\n"
+  append("log.1", "lly\n")
+  expect follower.new_lines() == "really\n"
+}
+
+test "a truncated log is read from its start, without its unfinished line" {
+  var follower = follow("old\nready")
+  truncate("log")
+  append("log", "a much longer line\n")
+  expect follower.new_lines() == "a much longer line\n"
+}
+
+test "a rotated file that's overwritten with a copy of the log isn't read again" {
+  var follower = follow("old\n")
+  rename("log", "log.1")
+  append("log", "a\n")
+  expect follower.new_lines() == "a\n"
+  truncate("log.1")
+  append("log.1", "a\n")
+  expect follower.new_lines() == ""
+}
+
+test "a new log is read once it becomes readable" {
+  var follower = follow("")
+  rename("log", "log.1")
+  append("log", "a\n")
+  Fs.denied = ["log"]
+  expect follower.new_lines() == ""
+  Fs.denied = []
+  expect follower.new_lines() == "a\n"
+}
+
+test "quiet rotated files are closed, and one that's in use isn't" {
+  var follower = follow("")
+  for number in 0..max_open_files + 10 {
+    rename("log", "./log.{number}")
+    append("log", "")
+    append("log.0", "a\n")
+    expect follower.new_lines() == "a\n"
+  }
+
+  expect Fs.open_count() == max_open_files
+}
