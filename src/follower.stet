@@ -2,6 +2,7 @@
 import file_details
 import io
 import logging
+import ./arrivals { Arrivals }
 import ./cursor { chunk_size }
 import ./source { Source }
 
@@ -11,6 +12,7 @@ const max_open_files = 128
 
 pub type Follower {
   path: Path,
+  arrivals: Arrivals,
   files: List<LogFile> = [],  // In the order that they had the log's name.
   look_count: Size = 0,
 }
@@ -28,9 +30,10 @@ pub type Progress =
   | caught_up  // There are none, but the log is active, so look again without waiting.
   | idle
 
-// Skips the lines that the log already has. It needn't exist yet.
+// Skips the lines that the log already has. It needn't exist yet. Its folder is watched from the
+// first `look` on.
 pub fn Follower.start(path: Path) -> Follower {
-  var follower = Follower { path }
+  var follower = Follower { path, arrivals: Arrivals.new(path) }
   file = file_details.open_regular_file(path) catch io.Error { reason: :missing, .. } {
     return follower
   }
@@ -42,17 +45,17 @@ pub fn Follower.start(path: Path) -> Follower {
 // Returns the next finished lines, a few chunks at most.
 pub fn Follower.look(edit self) -> Look {
   @look_count += 1
-  @open_new_file()
-  look = @read_files()
+  for file in take @arrivals.open(@files.last()?.source.identity) { @add_file(file) }
+
+  var look = @read_files()
   if look.progress is not :behind { @close_quiet_files() }
+  if @arrivals.is_behind() { look.progress = :behind }
   look
 }
 
-fn Follower.open_new_file(edit self) {
-  // A new log may be unreadable until its mode has been set, so the next look tries again.
-  file = file_details.open_regular_file(@path) catch _ { return }
-  @add_file(file)
-}
+// Waits until the log may have changed, or the task is canceled or runs out of time. Not every
+// change ends the wait, so give it a time limit.
+pub fn Follower.wait(edit self) { @arrivals.wait() }
 
 // A file that's already being read keeps its position, so a rename there and back repeats nothing.
 fn Follower.add_file(edit self, take file: io.File) {

@@ -1,11 +1,21 @@
+import sim
 import system { Disks, FakeDisk, FakeLog }
+import tasks
+import unix { FakeWatch }
 import ./service { append, rename, truncate }
 
-with Fs, Disk, Disks, FileInfo, FileControl = FakeDisk.new(), Log = FakeLog.new()
+with Fs, Disk, Disks, FileInfo, FileControl = FakeDisk.new(),
+  Watch = FakeWatch.new(),
+  Log = FakeLog.new()
 
 fn follow(contents: Str) -> Follower {
   append("log", contents)
-  var follower = Follower.start("log")
+  follow_path("log")
+}
+
+fn follow_path(path: Path) -> Follower {
+  sim.set_max_delay(0ms)
+  var follower = Follower.start(path)
   expect follower.new_lines() == ""
   follower
 }
@@ -20,8 +30,7 @@ fn Follower.new_lines(edit self) -> Text {
 }
 
 test "a log that doesn't exist yet is read from its start" {
-  var follower = Follower.start("logs/log")
-  expect follower.new_lines() == ""
+  var follower = follow_path("logs/log")
   io.make_folders("logs")
   append("logs/log", "a\n")
   expect follower.new_lines() == "a\n"
@@ -109,4 +118,61 @@ test "quiet rotated files are closed, and one that's in use isn't" {
   }
 
   expect Fs.open_count() == max_open_files
+}
+
+test "a log that came and went between two looks is found under its latest name" {
+  var follower = follow("old\n")
+  for line in ["a\n", "b\n", "c\n"] {
+    if io.exists("log.2") { rename("log.2", "log.3") }
+    if io.exists("log.1") { rename("log.1", "log.2") }
+    rename("log", "log.1")
+    append("log", line)
+  }
+
+  rename("log", "another name")
+  expect follower.new_lines() == "a\nb\nc\n"
+  expect Log.lines.is_empty()
+}
+
+test "a backlog of rotations may be longer than the limit on open files" {
+  var follower = follow(""), written = ""
+  for number in 0..max_open_files * 2 {
+    rename("log", "./log.{number}")
+    append("log", "{number}\n")
+    written += "{number}\n"
+  }
+
+  expect follower.new_lines() == written
+}
+
+test "a log that's gone before it can be opened is reported, and the next is read" {
+  io.make_folders("archive")
+  var follower = follow("")
+  rename("log", "log.1")
+  append("log", "lost\n")
+  if each(true, false) { io.remove("log") } else { rename("log", "archive/log") }
+  append("log", "a\n")
+  lines = follower.new_lines()
+  _ = tasks.sleep(1s)
+  expect lines + follower.new_lines() == "a\n"
+  expect Log.lines.size == 1 and Log.lines[0].starts_with("warn: lines may have been missed")
+}
+
+test "lost events are reported, and the log is still followed" {
+  var follower = follow("")
+  Watch.read.answer_next(:ok([unix.Change { id: -1, kind: :events_lost }]))
+  rename("log", "log.1")
+  append("log", "a\n")
+  expect follower.new_lines() == "a\n"
+  expect Log.lines.any(line => line.starts_with("warn: lines may have been missed"))
+}
+
+test "a write to the log ends a wait, and one to another file doesn't" {
+  append("other", "")
+  var follower = follow("")
+  start = Clock.monotonic()
+  Watch.after(1s, :written, "other")
+  Watch.after(2s, :written, "log")
+  tasks.limit_waits(1m, () => follower.wait())
+  expect Clock.monotonic() - start == 2s
 }

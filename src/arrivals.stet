@@ -1,0 +1,153 @@
+// Opens each file that takes a log's name, in order. One may be rotated away before it can be
+// opened, even several times, so it's traced through the folder's renames.
+import file_details
+import io
+import logging
+import system
+import unix { Change }
+import ./folder_watch { FolderWatch }
+
+// A backlog is opened in batches, so that it doesn't use up the descriptors.
+const batch_size = 32
+
+// How long to keep trying a file. Its mode may not have been set yet, or only half of its rename
+// may have been reported.
+const patience = 200ms
+
+pub type Arrivals {
+  log: Path,
+  folder: FolderWatch,
+  leads: List<Lead> = [],
+  last_warning: Text = "",
+}
+
+// A file that has arrived, and hasn't been handed over yet.
+type Lead {
+  place: Place,
+  attempt: Attempt = :due,
+  first_failure: MonotonicTime? = none,
+  // A file that was opened under the log's name just as the lead moved. It may be a later log than
+  // the lead, but it's the best that there is if the lead is then removed.
+  fallback: io.File? = none,
+}
+
+type Place = named(Text) | moving(Int) | gone
+type Attempt = due | opened(io.File) | failed(system.FsError)
+
+pub fn Arrivals.new(log: Path) -> Arrivals { Arrivals { log, folder: FolderWatch.new(log) } }
+
+// Whether to call `open` again without waiting.
+pub fn Arrivals.is_behind(self) -> Bool { @leads.first()?.attempt is some(:due | :opened(_)) }
+
+// Returns the next files. `newest` is the last one that the caller has. A file may come twice.
+pub fn Arrivals.open(edit self, newest: io.Stat?) -> List<io.File> {
+  if @leads.is_empty() { @folder.refresh() }
+  @catch_up()
+
+  // Not every arrival is reported, as when the folder itself is new.
+  if @leads.is_empty() and is_other_file(@log, newest) {
+    @leads.push(Lead { place: :named(@folder.log_name) })
+  }
+
+  if @leads.is_empty() { return [] }
+  for at in 0..min(@leads.size, batch_size) { @leads[at].try_to_open(@folder) }
+
+  // A name may have meant another file by the time it was opened. Its lead then becomes due again.
+  @catch_up()
+
+  var files = List<io.File>()
+  while @leads.first() is some(lead) and lead.is_settled() {
+    Lead { attempt, fallback, .. } = take @leads.remove(0)
+    match (take attempt, take fallback) {
+      (:opened(file), _) | (_, some(file)) => files.push(file)
+      (:failed(reason), none) => @warn("couldn't open a file that had the log's name: {reason}")
+      (:due, none) => panic("a settled lead has been tried")
+    }
+  }
+
+  if not files.is_empty() { @last_warning = "" }
+  files
+}
+
+fn is_other_file(log: Path, newest: io.Stat?) -> Bool {
+  // If the log can't be looked up, trying to open it will report why.
+  current = io.stat(log) catch _ { return true }
+  current is some(file) and not (newest is some(known) and known.is_same_file(file))
+}
+
+// Waits until the log may have changed, or the task is canceled or runs out of time.
+pub fn Arrivals.wait(edit self) {
+  while @folder.next() is some(changes) {
+    for change in changes { @note(change) }
+    if changes.any(change => change.name == @folder.log_name or change.kind is not :written) {
+      return
+    }
+  }
+}
+
+fn Arrivals.catch_up(edit self) {
+  for change in @folder.drain() { @note(change) }
+}
+
+fn Arrivals.note(edit self, change: Change) {
+  name = system.decode_file_name(change.name)
+  match change.kind {
+    :moved_away => @move_leads(:named(name), :moving(change.move_id))
+    :removed => @move_leads(:named(name), :gone)
+    :created | :moved_here => {
+      @move_leads(:named(name), :gone)
+      if change.kind is :moved_here { @move_leads(:moving(change.move_id), :named(name)) }
+      if name == @folder.log_name { @leads.push(Lead { place: :named(name) }) }
+    }
+    :events_lost => {
+      // Their names may mean other files by now.
+      for edit lead in @leads { lead.move_to(:gone, @folder.log_name) }
+      @warn("the folder changed too fast to follow")
+    }
+    :written | :closed_after_write | :metadata_changed | :watch_ended | :unreadable => {}
+  }
+}
+
+fn Arrivals.move_leads(edit self, from: Place, to: Place) {
+  for edit lead in @leads {
+    if lead.place == from { lead.move_to(to, @folder.log_name) }
+  }
+}
+
+// A lasting problem is only logged once.
+fn Arrivals.warn(edit self, reason: LogLine) {
+  if @last_warning == "{reason}" { return }
+  @last_warning = "{reason}"
+  logging.warn("lines may have been missed", [("log", "{@log}"), ("reason", reason)])
+}
+
+fn Lead.move_to(edit self, take place: Place, log_name: Str) {
+  had_log_name = @place is :named(name) and name == log_name
+  if take replace(edit @attempt, :due) is :opened(file) and had_log_name and @fallback is none {
+    @fallback = file
+  }
+
+  @place = place
+  @first_failure = none
+}
+
+fn Lead.try_to_open(edit self, folder: FolderWatch) {
+  @attempt = match @place {
+    :named(name) => (Attempt.opened(file_details.open_regular_file(folder.path_of(name)))) catch e {
+      :failed(e.reason)
+    }
+    :moving(_) | :gone => :failed(:missing)
+  }
+
+  if @attempt is :failed(_) and @first_failure is none { @first_failure = Clock.monotonic() }
+}
+
+// Whether the lead has been opened, or is to be given up on.
+fn Lead.is_settled(self) -> Bool {
+  match @attempt {
+    :due => false
+    :opened(_) => true
+    :failed(_) =>
+      @place is :gone or @first_failure is some(time) and Clock.monotonic() - time >= patience
+  }
+}
