@@ -1,0 +1,101 @@
+// The steps' commands. One may be the very service that the checklist restarts, so it has to be
+// able to outlive this program. That rules out std/children, which kills what it holds when we
+// exit.
+import exec
+import logging
+import system
+import tasks
+import unix
+
+// How long a command has to clean up, between SIGTERM and SIGKILL.
+pub const stop_grace = 5s
+
+pub type Commands { started: List<Started> = [] }
+
+type Started { index: Size, child: exec.ChildId, status: Status = :running }
+
+pub type Status = running | exited(Int) | killed(Int) | unknown
+
+Status is Shown {
+  fn text(self) -> LogLine {
+    match self {
+      :running => "is still running"
+      :exited(code) => "exited with code {code}"
+      :killed(signal) => "was killed by signal {signal}"
+      :unknown => "was lost track of"
+    }
+  }
+}
+
+pub fn Status.is_failure(self) -> Bool { self is not (:running | :exited(0)) }
+
+pub data CannotStart { reason: LogLine }
+
+pub fn Commands.new() -> Commands { Commands {} }
+
+// Starts the command of the step at `index`.
+pub fn Commands.start(edit self, index: Size, line: Str) {
+  // Its output goes straight to our standard error, since standard output is kept for the results
+  // and a pipe would break when we exit.
+  command = exec.any_program("sh", ["-c", "exec >&2; {line}"])
+
+  // Ctrl-C mustn't reach the services that earlier steps started.
+  match exec.start_detached(command, exec.Start { error: :inherit, group: :new_session }) {
+    :started(child) => @started.push(Started { index, child })
+    :not_runnable => fail CannotStart { reason: "sh isn't a program" }
+    :failed(cause) => fail CannotStart { reason: "{cause}" }
+  }
+}
+
+// Returns none if the step's command hasn't been started.
+pub fn Commands.status(self, index: Size) -> Status? {
+  @started.first_where(command => command.index == index)?.status
+}
+
+// Notes and logs the exits since the last call, without waiting.
+pub fn Commands.collect_exits(edit self) {
+  for edit command in @started {
+    if command.status is :running and Exec.has_ended(command.child) {
+      command.note_end(tasks.uncanceled(stop_grace, () => exec.wait_for_end(command.child)))
+    }
+  }
+}
+
+// Ends the step's command and its process group, if it's still running. This works after Ctrl-C
+// too.
+pub fn Commands.stop(edit self, index: Size) {
+  for edit command in @started {
+    if command.index != index or command.status is not :running { continue }
+
+    // `exec.stop` would kill the rest of the group as soon as the shell exits, which it does at
+    // once, and so cut short their cleanup.
+    var end = signal_and_wait(command.child, :term)
+    if end is :timed_out { end = signal_and_wait(command.child, :kill) }
+    command.note_end(end)
+  }
+}
+
+fn signal_and_wait(child: exec.ChildId, signal: unix.SignalKind) -> exec.StopResult {
+  // If the signal can't be sent, the wait times out and that's reported.
+  _ = Exec.signal(child, signal, group: true)
+  tasks.uncanceled(stop_grace, () => exec.wait_for_end(child))
+}
+
+pub fn Commands.log_still_running(self) {
+  for command in @started {
+    if command.status is not :running { continue }
+    numbers: [(LogLine, Int)] = [("step", command.index + 1), ("pid", Exec.pid(command.child))]
+    logging.log(:info, "command left running", numbers: numbers)
+  }
+}
+
+fn Started.note_end(edit self, end: exec.StopResult) {
+  @status = match end {
+    :exited(code) => :exited(code)
+    :killed(signal) => :killed(signal)
+    :gone | :timed_out => :unknown
+  }
+
+  level: logging.Level = if @status.is_failure() { :warn } else { :info }
+  logging.log(level, "command {@status}", numbers: [("step", @index + 1)])
+}

@@ -1,0 +1,36 @@
+import exec { FakeExec, FakeStreams, Script, Scripts }
+import system { FakeLog }
+
+with Exec, Scripts = FakeExec.new(), Net = FakeStreams.new(), Log = FakeLog.new()
+
+test "a command's exit is noted and logged once" {
+  Exec.register("sh", Script { steps: [:sleep(1s)], code: 3 })
+  var commands = Commands.new()
+  commands.start(0, "restart db")
+  commands.collect_exits()
+  expect Exec.calls == [["sh", "-c", "exec >&2; restart db"]]
+  expect commands.status(0) == :running and commands.status(1) is none
+
+  _ = tasks.sleep(2s)
+  commands.collect_exits()
+  commands.collect_exits()
+  expect commands.status(0) == :exited(3)
+  expect Log.lines == ["warn: command exited with code 3 step=1"]
+}
+
+test "stopping one command leaves the others running" {
+  ignores_signals = each(false, true)
+  Exec.register("sh", Script { steps: [:sleep(1h)], ignores_signals })
+  var commands = Commands.new()
+  commands.start(0, "serve")
+  commands.start(1, "hang")
+  commands.stop(1)
+  commands.collect_exits()
+  expect commands.status(0) == :running
+  expect commands.status(1) == :killed(if ignores_signals { 9 } else { 15 })
+}
+
+test "a missing shell is reported" {
+  var commands = Commands.new()
+  expect commands.start(0, "true") fails CannotStart { .. }
+}
