@@ -1,0 +1,105 @@
+// Runs the steps in order, until one doesn't pass.
+import io
+import logging
+import tasks
+import ./commands { CannotStart, Commands }
+import ./logs { Logs }
+import ./outcome { Outcome }
+import ./runbook { Step }
+
+// How long a command has to exit after its line has come, so that a failure just after still stops
+// the checklist. One that takes longer may be the service itself, and is left running.
+const exit_grace = 1s
+
+// How long to go on reading a backlog once the time is up. Its lines may have been written in time.
+const catch_up_grace = 1s
+
+type Runner { logs: Logs, commands: Commands }
+
+// Prints each step's result, and returns whether they all passed.
+pub fn run(steps: [Step]) -> Bool {
+  var runner = Runner { logs: Logs.new(steps), commands: Commands.new() }
+  var is_passing = true
+  for index, step in steps {
+    outcome: Outcome = if is_passing { runner.run_step(index, step) } else { :skipped }
+    if outcome is not :matched(_, _) {
+      is_passing = false
+      runner.commands.stop(index)
+    }
+
+    Console.print("[{index + 1}/{steps.size}] {outcome.describe(step)}")
+  }
+
+  runner.commands.collect_exits()
+  runner.commands.log_still_running()
+  is_passing
+}
+
+fn Runner.run_step(edit self, index: Size, step: Step) -> Outcome {
+  logging.log(:info, "step started", [("name", "{step.name}")], [("step", index + 1)])
+  @attempt_step(index, step) catch e {
+    if tasks.is_canceled() { return :interrupted }
+    match e {
+      CannotStart(failure) => :cannot_start(failure.reason)
+      io.Error(failure) => :unreadable_log(failure)
+    }
+  }
+}
+
+fn Runner.attempt_step(edit self, index: Size, step: Step) -> Outcome {
+  // The watch has to be in place before the command can write anything.
+  @logs.begin_step(index)
+  @follow_until(0s, _ => false)
+  if tasks.is_canceled() { return :interrupted }
+
+  @commands.start(index, step.command)
+  outcome = @wait_for_line(index, step.timeout)
+  if outcome is not :matched(_, _) { return outcome }
+
+  @follow_until(exit_grace, runner => runner.commands.status(index) != :running)
+  @obstacle(index) else outcome
+}
+
+fn Runner.wait_for_line(edit self, index: Size, timeout: Duration) -> Outcome {
+  start = Clock.monotonic()
+  @follow_until(timeout, runner => {
+    runner.logs.match_for(index) is not none or runner.obstacle(index) is not none
+  })
+
+  if @obstacle(index) is some(obstacle) { return obstacle }
+  line = @logs.match_for(index) else {
+    logging.log(:error, "wait timed out", numbers: [("step", index + 1)])
+    return :timed_out
+  }
+
+  logging.log(:info, "wait matched", numbers: [("step", index + 1)])
+  :matched(line, Clock.monotonic() - start)
+}
+
+// What stops a step, whether or not its line has come.
+fn Runner.obstacle(self, index: Size) -> Outcome? {
+  if tasks.is_canceled() { return :interrupted }
+  status = try @commands.status(index)
+  if status.is_failure() { :command_failed(status) } else { none }
+}
+
+// Follows the logs and the commands until `is_done`, the time limit or a cancel.
+fn Runner.follow_until(edit self, limit: Duration, is_done: fn(Runner) -> Bool) {
+  deadline = Clock.monotonic() + limit
+  var catch_up_deadline: MonotonicTime? = none
+  while tasks.yield_now() {
+    // The time is read first, so that the last look at the logs begins after the deadline.
+    now = Clock.monotonic()
+    @commands.collect_exits()
+    progress = @logs.examine()
+    if is_done(self) { return }
+
+    if now >= deadline {
+      cutoff = catch_up_deadline else (now + catch_up_grace)
+      if progress is not :behind or now >= cutoff { return }
+      catch_up_deadline = cutoff
+    } else if progress is :idle {
+      @logs.wait_for_change(deadline - now)
+    }
+  }
+}
