@@ -1,5 +1,6 @@
 // Opens each file that takes a log's name, in order. One may be rotated away before it can be
-// opened, even several times, so it's traced through the folder's renames.
+// opened, even several times, so it's traced through the folder's renames. The same goes for the
+// copy that some rotations make before they truncate the log.
 import file_details
 import io
 import logging
@@ -18,11 +19,22 @@ pub type Arrivals {
   log: Path,
   folder: FolderWatch,
   leads: List<Lead> = [],
+  // Goes up whenever a write to the log, or a truncation, is reported.
+  pub readonly write_count: Size = 0,
+  open_copies: Set<Text> = Set(),  // The copies that have been created, and not closed yet.
   last_warning: Text = "",
 }
 
+pub data Arrival { file: io.File, role: Role }
+
+pub type Role =
+  | log
+  | new_copy(write_count: Size)  // The count when it was created.
+  | changed_copy                 // An existing file, which may have been overwritten with a copy.
+
 // A file that has arrived, and hasn't been handed over yet.
 type Lead {
+  role: Role,
   place: Place,
   attempt: Attempt = :due,
   first_failure: MonotonicTime? = none,
@@ -39,14 +51,20 @@ pub fn Arrivals.new(log: Path) -> Arrivals { Arrivals { log, folder: FolderWatch
 // Whether to call `open` again without waiting.
 pub fn Arrivals.is_behind(self) -> Bool { @leads.first()?.attempt is some(:due | :opened(_)) }
 
+// Whether a copy has been made that `open` hasn't returned yet.
+pub fn Arrivals.is_copy_pending(edit self) -> Bool {
+  @catch_up()
+  @leads.any(lead => lead.role is not :log)
+}
+
 // Returns the next files. `newest` is the last one that the caller has. A file may come twice.
-pub fn Arrivals.open(edit self, newest: io.Stat?) -> List<io.File> {
+pub fn Arrivals.open(edit self, newest: io.Stat?) -> List<Arrival> {
   if @leads.is_empty() { @folder.refresh() }
   @catch_up()
 
   // Not every arrival is reported, as when the folder itself is new.
   if @leads.is_empty() and is_other_file(@log, newest) {
-    @leads.push(Lead { place: :named(@folder.log_name) })
+    @leads.push(Lead { role: :log, place: :named(@folder.log_name) })
   }
 
   if @leads.is_empty() { return [] }
@@ -55,18 +73,21 @@ pub fn Arrivals.open(edit self, newest: io.Stat?) -> List<io.File> {
   // A name may have meant another file by the time it was opened. Its lead then becomes due again.
   @catch_up()
 
-  var files = List<io.File>()
+  var arrivals = List<Arrival>()
   while @leads.first() is some(lead) and lead.is_settled() {
-    Lead { attempt, fallback, .. } = take @leads.remove(0)
+    Lead { role, attempt, fallback, .. } = take @leads.remove(0)
     match (take attempt, take fallback) {
-      (:opened(file), _) | (_, some(file)) => files.push(file)
-      (:failed(reason), none) => @warn("couldn't open a file that had the log's name: {reason}")
+      (:opened(file), _) | (_, some(file)) => arrivals.push(Arrival { file, role })
+      // Copies are often compressed at once, and are seldom needed.
+      (:failed(reason), none) => if role is :log {
+        @warn("couldn't open a file that had the log's name: {reason}")
+      }
       (:due, none) => panic("a settled lead has been tried")
     }
   }
 
-  if not files.is_empty() { @last_warning = "" }
-  files
+  if not arrivals.is_empty() { @last_warning = "" }
+  arrivals
 }
 
 fn is_other_file(log: Path, newest: io.Stat?) -> Bool {
@@ -91,20 +112,42 @@ fn Arrivals.catch_up(edit self) {
 
 fn Arrivals.note(edit self, change: Change) {
   name = system.decode_file_name(change.name)
+  is_log = name == @folder.log_name
+  is_copy = is_rotated_name(name, @folder.log_name)
   match change.kind {
     :moved_away => @move_leads(:named(name), :moving(change.move_id))
     :removed => @move_leads(:named(name), :gone)
     :created | :moved_here => {
       @move_leads(:named(name), :gone)
       if change.kind is :moved_here { @move_leads(:moving(change.move_id), :named(name)) }
-      if name == @folder.log_name { @leads.push(Lead { place: :named(name) }) }
+      if is_log { @leads.push(Lead { role: :log, place: :named(name) }) }
+      if is_copy and change.kind is :created {
+        @open_copies.add(name)
+        @leads.push(Lead { role: :new_copy(@write_count), place: :named(name) })
+      }
+    }
+    :written => if is_log { @write_count += 1 }
+    :closed_after_write => if is_copy and not @open_copies.swap_remove(name) {
+      @leads.push(Lead { role: :changed_copy, place: :named(name) })
     }
     :events_lost => {
       // Their names may mean other files by now.
       for edit lead in @leads { lead.move_to(:gone, @folder.log_name) }
       @warn("the folder changed too fast to follow")
     }
-    :written | :closed_after_write | :metadata_changed | :watch_ended | :unreadable => {}
+    :metadata_changed | :watch_ended | :unreadable => {}
+  }
+}
+
+const stamp_characters = ascii_set("0123456789.-_:TZ")
+
+// Accepts a.log.1, a.log-20270107 and a.log.old. Another service's log or a compressed file mustn't
+// pass for a copy, since its lines could end a wait.
+fn is_rotated_name(name: Str, log_name: Str) -> Bool {
+  suffix = name.strip_prefix(log_name) else return false
+  match suffix.bytes {
+    ['.' | '-' | '_', '0'..='9', ..] => suffix.bytes.all(byte => stamp_characters.has(byte))
+    else => suffix == ".old" or suffix == ".bak"
   }
 }
 

@@ -2,7 +2,7 @@
 import file_details
 import io
 import logging
-import ./arrivals { Arrivals }
+import ./arrivals { Arrival, Arrivals }
 import ./cursor { chunk_size }
 import ./source { Source }
 
@@ -15,6 +15,7 @@ pub type Follower {
   arrivals: Arrivals,
   files: List<LogFile> = [],  // In the order that they had the log's name.
   look_count: Size = 0,
+  writes_read: Size = 0,  // The arrivals' `write_count` when the newest file was last read.
 }
 
 type LogFile {
@@ -45,7 +46,14 @@ pub fn Follower.start(path: Path) -> Follower {
 // Returns the next finished lines, a few chunks at most.
 pub fn Follower.look(edit self) -> Look {
   @look_count += 1
-  for file in take @arrivals.open(@files.last()?.source.identity) { @add_file(file) }
+  for arrival in take @arrivals.open(@files.last()?.source.identity) {
+    Arrival { file, role } = take arrival
+    match role {
+      :log => @add_file(file)
+      :new_copy(write_count) => @add_copy(file, is_ahead: write_count > @writes_read)
+      :changed_copy => @add_copy(file, is_ahead: false)
+    }
+  }
 
   var look = @read_files()
   if look.progress is not :behind { @close_quiet_files() }
@@ -67,7 +75,15 @@ fn Follower.add_file(edit self, take file: io.File) {
   })
 }
 
+fn Follower.add_copy(edit self, take file: io.File, is_ahead: Bool) {
+  identity = file.stat()
+  if @files.is_empty() or @files.any(each => each.source.identity.is_same_file(identity)) { return }
+  @files[@files.size - 1].source.add_copy(file, is_ahead)
+}
+
 fn Follower.read_files(edit self) -> Look {
+  write_count = @arrivals.write_count
+
   // The sizes are taken newest first, and the files are read oldest first. So if a writer moves on
   // to a new file meanwhile, its last lines in the old one still come first.
   var stats = List<io.Stat>()
@@ -76,7 +92,12 @@ fn Follower.read_files(edit self) -> Look {
 
   var look = Look {}
   for at, stat in stats {
+    is_newest = at == stats.size - 1
     reading = @files[at].source.peek(stat)
+
+    // A copy that has just been made may have lines that come before this reading.
+    if is_newest and @arrivals.is_copy_pending() { return Look { ..look, progress: :behind } }
+
     if reading is :truncated {
       if @files[at].is_retired {
         // It's being reused, perhaps for a copy of lines that have been examined.
@@ -88,12 +109,12 @@ fn Follower.read_files(edit self) -> Look {
       logging.info("log was truncated", [("log", "{@path}")])
     }
 
-    is_newest = at == stats.size - 1
     edit file = @files[at]
     look.lines.append(file.source.accept(reading))
     :appended(bytes) = reading else return Look { ..look, progress: :behind }
 
     file.is_retired = not is_newest
+    if is_newest { @writes_read = write_count }
     if not bytes.is_empty() {
       file.last_active_look = @look_count
       look.progress = :caught_up
@@ -104,6 +125,8 @@ fn Follower.read_files(edit self) -> Look {
     }
   }
 
+  // A write that was reported during this look won't end a wait.
+  if @arrivals.write_count > write_count { look.progress = :caught_up }
   look
 }
 

@@ -2,7 +2,7 @@ import sim
 import system { Disks, FakeDisk, FakeLog }
 import tasks
 import unix { FakeWatch }
-import ./service { append, rename, truncate }
+import ./service { append, copy_and_truncate, rename, truncate }
 
 with Fs, Disk, Disks, FileInfo, FileControl = FakeDisk.new(),
   Watch = FakeWatch.new(),
@@ -175,4 +175,51 @@ test "a write to the log ends a wait, and one to another file doesn't" {
   Watch.after(2s, :written, "log")
   tasks.limit_waits(1m, () => follower.wait())
   expect Clock.monotonic() - start == 2s
+}
+
+test "the lines that a truncation took are read from its copy" {
+  var follower = follow(each("", "old\n"))
+  append("log", "a\n")
+  copy_and_truncate("log", "log.1")
+  append("log", "b\nc")
+  copy_and_truncate("log", "log-20270107")
+  append("log", "ut\n")
+  expect follower.new_lines() == "a\nb\ncut\n"
+}
+
+test "a copy of what has been read repeats nothing" {
+  var follower = follow("old\n")
+  append("log", "a\n")
+  expect follower.new_lines() == "a\n"
+  append("log.1", each("old\n", "old\na\n"))
+  expect follower.new_lines() == ""
+  truncate("log")
+  append("log", "b\n")
+  expect follower.new_lines() == "b\n"
+}
+
+test "a copy may overwrite the previous one" {
+  append("log.1", "older\n")
+  var follower = follow("old\n")
+  append("log", "a\n")
+  copy_and_truncate("log", "log.1")
+  expect follower.new_lines() == "a\n"
+}
+
+test "a backup without a truncation repeats nothing" {
+  old_lines = each("", "old\n")
+  var follower = follow(old_lines)
+  append("log", "a\n")
+  append("log.bak", "{old_lines}a\n")
+  append("log", "b\n")
+  expect follower.new_lines() == "a\nb\n"
+}
+
+test "other files in the folder aren't taken for copies" {
+  append("log.1", "stale\n")
+  var follower = follow("")
+  append("log.2", "restored from an archive\n")
+  append("log", "a\n")
+  for name in ["log.1", "log.1.gz", "log2", "log.err", "other.1"] { append("./{name}", "no\n") }
+  expect follower.new_lines() == "a\n"
 }

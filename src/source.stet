@@ -2,11 +2,29 @@
 import io
 import ./cursor { Cursor }
 
-pub type Source { file: io.File, pub readonly identity: io.Stat, cursor: Cursor }
+pub type Source {
+  file: io.File,
+  pub readonly identity: io.Stat,
+  cursor: Cursor,
+  // If the file is truncated, these may have the lines that we hadn't read yet. Oldest first.
+  copies: List<LogCopy> = [],
+  // A copy has been passed, so the truncation ahead is a rotation and the writer carries on.
+  was_copied: Bool = false,
+}
+
+type LogCopy {
+  file: io.File,
+  identity: io.Stat,
+  // The log was written and then copied since we last read it. So the copy can only be ahead of the
+  // cursor, and counts even if it has nothing in common with what we've read.
+  is_ahead: Bool,
+}
 
 // What to do next. Finding this out changes nothing, so the caller may ignore it and ask again.
 pub type Reading =
-  | appended(List<u8>)  // The file still has what was read, and then these bytes, if any.
+  | appended(List<u8>)   // The file still has what was read, and then these bytes, if any.
+  | recovered(List<u8>)  // The file has lost these bytes, and the first copy has them.
+  | copy_used_up
   | truncated
 
 // For a file whose lines are all new.
@@ -23,19 +41,50 @@ pub fn Source.stat(self) -> io.Stat { @file.stat() }
 
 pub fn Source.has_read_all(self, stat: io.Stat) -> Bool { @cursor.offset >= stat.size }
 
-// Reads no further than the size in `stat`.
-pub fn Source.peek(self, stat: io.Stat) -> Reading {
-  bytes = @cursor.peek(@file, stat.size) else return :truncated
-  :appended(bytes)
+pub fn Source.add_copy(edit self, take file: io.File, is_ahead: Bool) {
+  identity = file.stat()
+  if @copies.any(known => known.identity.is_same_file(identity)) { return }
+  @copies.push(LogCopy { file, identity, is_ahead })
 }
 
-// Acts on what `peek` returned, and returns the lines that this finishes.
+// Reads no further than the size in `stat`.
+pub fn Source.peek(self, stat: io.Stat) -> Reading {
+  // At the start of the file there's nothing to compare, so a truncation wouldn't show.
+  is_at_start = @cursor.offset == 0
+  may_be_missing_lines = is_at_start and @copies.any(each => each.is_ahead and each.file.size() > 0)
+  if not may_be_missing_lines and @cursor.peek(@file, stat.size) is some(bytes) {
+    return :appended(bytes)
+  }
+
+  first = @copies.first() else return :truncated
+  if is_at_start and not first.is_ahead { return :copy_used_up }
+  match @cursor.peek(first.file, first.file.size()) {
+    some(bytes) => if bytes.is_empty() { :copy_used_up } else { :recovered(bytes) }
+    // A copy that's ahead and doesn't fit was made after the truncation.
+    none => if first.is_ahead { :truncated } else { :copy_used_up }
+  }
+}
+
+// Acts on what `peek` returned, and returns the lines that this finishes. Every copy that was made
+// before that call has to have been added, or its lines could later be read a second time.
 pub fn Source.accept(edit self, reading: Reading) -> List<u8> {
   match reading {
-    :appended(bytes) => @cursor.advance(bytes)
+    :appended(bytes) => {
+      // The file is whole, so the copies are all of what it has now, and the latest has the most.
+      if @copies.pop() is some(latest) { @copies = [LogCopy { ..latest, is_ahead: false }] }
+      @was_copied = false
+      return @cursor.advance(bytes)
+    }
+    :recovered(bytes) => return @cursor.advance(bytes)
+    :copy_used_up => {
+      _ = @copies.remove(0)
+      @was_copied = true
+    }
     :truncated => {
-      @cursor.restart(keeps_unfinished_line: false)
-      []
+      @cursor.restart(keeps_unfinished_line: @was_copied)
+      @was_copied = false
     }
   }
+
+  []
 }
