@@ -14,6 +14,10 @@ const exit_grace = 1s
 // How long to go on reading a backlog once the time is up. Its lines may have been written in time.
 const catch_up_grace = 1s
 
+// The pause before each command. File times advance in ticks of up to 10 ms, and a log that's
+// rewritten with the same bytes only shows it by a new time.
+const file_clock_tick = 20ms
+
 type Runner { logs: Logs, commands: Commands }
 
 // Prints each step's result, and returns whether they all passed.
@@ -49,7 +53,7 @@ fn Runner.run_step(edit self, index: Size, step: Step) -> Outcome {
 fn Runner.attempt_step(edit self, index: Size, step: Step) -> Outcome {
   // The watch has to be in place before the command can write anything.
   @logs.begin_step(index)
-  @follow_until(0s, _ => false)
+  @follow_until(file_clock_tick, _ => false)
   if tasks.is_canceled() { return :interrupted }
 
   @commands.start(index, step.command)

@@ -67,17 +67,21 @@ pub fn Follower.wait(edit self) { @arrivals.wait() }
 
 // A file that's already being read keeps its position, so a rename there and back repeats nothing.
 fn Follower.add_file(edit self, take file: io.File) {
-  source = Source.from_start(file)
-  known = @files.find_where(each => each.source.identity.is_same_file(source.identity))
-  @files.push(LogFile {
-    source: if known is some(at) { @files.remove(at).source } else { source },
-    last_active_look: @look_count,
-  })
+  var source = Source.from_start(file)
+  if @position_of(source.identity) is some(at) {
+    source = @files.remove(at).source
+    source.forget_rest()
+  }
+
+  @files.push(LogFile { source, last_active_look: @look_count })
+}
+
+fn Follower.position_of(self, file: io.Stat) -> Size? {
+  @files.find_where(each => each.source.identity.is_same_file(file))
 }
 
 fn Follower.add_copy(edit self, take file: io.File, is_ahead: Bool) {
-  identity = file.stat()
-  if @files.is_empty() or @files.any(each => each.source.identity.is_same_file(identity)) { return }
+  if @files.is_empty() or @position_of(file.stat()) is not none { return }
   @files[@files.size - 1].source.add_copy(file, is_ahead)
 }
 
@@ -93,6 +97,7 @@ fn Follower.read_files(edit self) -> Look {
   var look = Look {}
   for at, stat in stats {
     is_newest = at == stats.size - 1
+    if is_newest { @files[at].source.check_for_rewrite(stat, write_count) }
     reading = @files[at].source.peek(stat)
 
     // A copy that has just been made may have lines that come before this reading.

@@ -2,7 +2,7 @@ import sim
 import system { Disks, FakeDisk, FakeLog }
 import tasks
 import unix { FakeWatch }
-import ./service { append, copy_and_truncate, rename, truncate }
+import ./service { append, copy_and_truncate, rename, touch, truncate }
 
 with Fs, Disk, Disks, FileInfo, FileControl = FakeDisk.new(),
   Watch = FakeWatch.new(),
@@ -222,4 +222,48 @@ test "other files in the folder aren't taken for copies" {
   append("log", "a\n")
   for name in ["log.1", "log.1.gz", "log2", "log.err", "other.1"] { append("./{name}", "no\n") }
   expect follower.new_lines() == "a\n"
+}
+
+test "a log that's rewritten with the same bytes is read again" {
+  var follower = follow("up\n")
+  for has_copy in [false, true, false] {
+    _ = tasks.sleep(1s)
+    if has_copy { copy_and_truncate("log", "log.1") } else { truncate("log") }
+    append("log", "up\n")
+    expect follower.new_lines() == "up\n"
+  }
+}
+
+test "a log that's only touched isn't read again" {
+  var follower = follow("up\n")
+  _ = tasks.sleep(1s)
+  touch("log")
+  expect follower.new_lines() == ""
+}
+
+test "an append that's caught halfway isn't taken for a rewrite" {
+  var follower = follow("up\n")
+  _ = tasks.sleep(1s)
+  touch("log")
+  Watch.after(0s, :written, "log")
+  (lines, _) = tasks.all(
+    () => follower.new_lines(),
+    () => {
+      _ = tasks.sleep(5ms)
+      append("log", "a\n")
+    },
+  )
+
+  expect lines == "a\n"
+}
+
+test "a log that grew while it was away isn't taken for a rewrite when it's back" {
+  var follower = follow("up\n")
+  _ = tasks.sleep(1s)
+  rename("log", "away")
+  append("away", "a\n")
+  append("log", "b\n")
+  expect follower.new_lines() == "a\nb\n"
+  rename("away", "log")
+  expect follower.new_lines() == ""
 }

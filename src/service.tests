@@ -1,5 +1,7 @@
 // What a service and its log rotation do to files, for the tests.
+import file_details
 import io
+import system
 
 pub fn append(path: Path, text: Str) { io.open_to_write(path, durable: false).add(text) }
 
@@ -14,4 +16,9 @@ pub fn copy_and_truncate(log: Path, to: Path) {
   file.add(contents)
   file.close()
   truncate(log)
+}
+
+pub fn touch(path: Path) {
+  now = system.FileTime.of(Clock.now())
+  file_details.set_times(path, now, now)
 }

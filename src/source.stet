@@ -1,6 +1,11 @@
 // One open file that is or was a watched log. Having it open is what follows it through a rename.
 import io
+import system
+import tasks
 import ./cursor { Cursor }
+
+// An append changes a file's time a moment before its size, so a rewrite isn't believed at once.
+const rewrite_confirmation = 20ms
 
 pub type Source {
   file: io.File,
@@ -10,7 +15,12 @@ pub type Source {
   copies: List<LogCopy> = [],
   // A copy has been passed, so the truncation ahead is a rotation and the writer carries on.
   was_copied: Bool = false,
+  rest: Rest? = none,
+  was_rewritten: Bool = false,
 }
+
+// How things stood when the file was first found to have stopped growing.
+type Rest { modified: system.FileTime, write_count: Size }
 
 type LogCopy {
   file: io.File,
@@ -47,11 +57,35 @@ pub fn Source.add_copy(edit self, take file: io.File, is_ahead: Bool) {
   @copies.push(LogCopy { file, identity, is_ahead })
 }
 
+// Notices a file that was truncated and given the same bytes again, as by a second `echo up > log`.
+// The only sign is a write that changes its time and not its size. `write_count` is how many writes
+// had been reported before `stat` was taken.
+pub fn Source.check_for_rewrite(edit self, stat: io.Stat, write_count: Size) {
+  if stat.size == 0 or stat.size != @cursor.offset {
+    @rest = none
+    return
+  }
+
+  rest = @rest else {
+    @rest = Rest { modified: stat.modified, write_count }
+    return
+  }
+
+  if @was_rewritten or write_count == rest.write_count or stat.modified == rest.modified { return }
+  _ = tasks.sleep(rewrite_confirmation)
+  @was_rewritten = @file.size() == stat.size
+}
+
+// For a file that has the log's name again. The writes that were reported meanwhile weren't its
+// own.
+pub fn Source.forget_rest(edit self) { @rest = none }
+
 // Reads no further than the size in `stat`.
 pub fn Source.peek(self, stat: io.Stat) -> Reading {
   // At the start of the file there's nothing to compare, so a truncation wouldn't show.
   is_at_start = @cursor.offset == 0
-  may_be_missing_lines = is_at_start and @copies.any(each => each.is_ahead and each.file.size() > 0)
+  may_be_missing_lines =
+    @was_rewritten or is_at_start and @copies.any(each => each.is_ahead and each.file.size() > 0)
   if not may_be_missing_lines and @cursor.peek(@file, stat.size) is some(bytes) {
     return :appended(bytes)
   }
@@ -82,6 +116,7 @@ pub fn Source.accept(edit self, reading: Reading) -> List<u8> {
     }
     :truncated => {
       @cursor.restart(keeps_unfinished_line: @was_copied)
+      @was_rewritten = false
       @was_copied = false
     }
   }
