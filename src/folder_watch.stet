@@ -1,4 +1,6 @@
-// Reports the changes in the folder that holds a log.
+// Reports the changes in the folder that holds a log. If the log is a symbolic link, that's the
+// folder of the file that it leads to, where the writes and rotations happen.
+import file_details
 import file_watch { TreeWatch }
 import io
 import logging
@@ -8,6 +10,8 @@ import unix { Change }
 
 // This many reads are enough to empty the kernel's queue, and a flood can't hold us up for longer.
 const max_reads = 100
+
+const max_links = 40  // As in Linux.
 
 pub type FolderWatch {
   log: Path,
@@ -30,9 +34,23 @@ fn split(path: Str) -> (Text, Text) {
   (path[..slash + 1], path[slash + 1..])
 }
 
+// Returns the folder and name that `log` leads to, which needn't exist.
+fn locate(log: Path) -> (Text, Text) {
+  var path = log.display()
+  for _ in 0..max_links {
+    (folder, name) = split(path)
+    if io.stat_no_follow(system.any_path(path))?.kind is not some(:link) { return (folder, name) }
+    target = system.decode_file_name(file_details.link_target(system.any_path(path)))
+    path = if target.starts_with("/") { target } else { folder + target }
+  }
+
+  fail io.error(log, :invalid)
+}
+
 pub fn FolderWatch.path_of(self, name: Str) -> Path { "{@folder}/{name}" }
 
-// Watches whichever folder has the path now, since it may have been created or replaced.
+// Watches whichever folder has the log now. It may have been created or replaced, or a link
+// changed.
 pub fn FolderWatch.refresh(edit self) {
   @watch_folder() catch e {
     @active = none
@@ -46,6 +64,10 @@ pub fn FolderWatch.refresh(edit self) {
 }
 
 fn FolderWatch.watch_folder(edit self) {
+  (folder_name, log_name) = locate(@log)
+  @folder = system.any_path(folder_name)
+  @log_name = log_name
+
   folder = io.stat(@folder) else fail io.error(@folder, :missing)
   if @active is some(active) and active.folder.is_same_file(folder) { return }
   @active = Active { tree: file_watch.watch_tree_filtered(@folder, [], is_subfolder), folder }

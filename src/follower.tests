@@ -1,3 +1,4 @@
+import file_details
 import sim
 import system { Disks, FakeDisk, FakeLog }
 import tasks
@@ -266,4 +267,21 @@ test "a log that grew while it was away isn't taken for a rewrite when it's back
   expect follower.new_lines() == "a\nb\n"
   rename("away", "log")
   expect follower.new_lines() == ""
+}
+
+test "a link's target is followed through its rotations, and so is the link when it's changed" {
+  io.make_folders("real")
+  append("real/a", "old\n")
+  file_details.make_symlink("real/a", "log")
+  var follower = follow_path("log")
+  for number in 1..=2 {
+    rename("real/a", "real/a.{number}")
+    append("real/a", "{number}\n")
+  }
+
+  expect follower.new_lines() == "1\n2\n"
+  append("b", "3\n")
+  file_details.make_symlink("b", "next")
+  rename("next", "log")
+  expect follower.new_lines() == "3\n"
 }
