@@ -120,7 +120,11 @@ fn Arrivals.note(edit self, change: Change) {
     :created | :moved_here => {
       @move_leads(:named(name), :gone)
       if change.kind is :moved_here { @move_leads(:moving(change.move_id), :named(name)) }
-      if is_log { @leads.push(Lead { role: :log, place: :named(name) }) }
+      if is_log {
+        @leads.push(Lead { role: :log, place: :named(name) })
+        @write_count += 1  // It may have been written under another name.
+      }
+
       if is_copy and change.kind is :created {
         @open_copies.add(name)
         @leads.push(Lead { role: :new_copy(@write_count), place: :named(name) })
