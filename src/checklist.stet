@@ -22,6 +22,24 @@ type Runner { logs: Logs, commands: Commands }
 
 // Prints each step's result, and returns whether they all passed.
 pub fn run(steps: [Step]) -> Bool {
+  claim before Commands.start(_, index, _) {
+    index == 0 or Runner.wait_for_line(index: index - 1) returned :matched(_, _)
+  }
+
+  claim before Commands.start(_, _, _) { Runner.wait_for_line never returned :timed_out }
+
+  // No command runs twice, or in place of another.
+  claim before Commands.start(_, index, line) {
+    Commands.start(index: index) never called
+      and index < steps.size
+      and line == steps[index].command
+  }
+
+  // Success is never reported while a step is still owed its line.
+  claim if succeeds and result {
+    every index in 0..steps.size { Runner.wait_for_line(index: index) returned :matched(_, _) }
+  }
+
   var runner = Runner { logs: Logs.new(steps), commands: Commands.new() }
   var is_passing = true
   for index, step in steps {
@@ -65,6 +83,8 @@ fn Runner.attempt_step(edit self, index: Size, step: Step) -> Outcome {
 }
 
 fn Runner.wait_for_line(edit self, index: Size, timeout: Duration) -> Outcome {
+  claim if succeeds and result is :matched(line, _) { @logs.match_for(index) == line }
+
   start = Clock.monotonic()
   @follow_until(timeout, runner => {
     runner.logs.match_for(index) is not none or runner.obstacle(index) is not none

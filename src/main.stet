@@ -8,6 +8,9 @@ import ./checklist
 import ./commands
 import ./runbook
 
+// So the claims of checklist.run cover every command.
+claim never uses programs except [checklist.run]
+
 // Runs a checklist. Each step starts a command, and then waits for a line in a log.
 data Options {
   file: cli.File,  // the runbook
