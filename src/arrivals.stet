@@ -78,9 +78,11 @@ pub fn Arrivals.open(edit self, newest: io.Stat?) -> List<Arrival> {
     Lead { role, attempt, fallback, .. } = take @leads.remove(0)
     match (take attempt, take fallback) {
       (:opened(file), _) | (_, some(file)) => arrivals.push(Arrival { file, role })
-      // Copies are often compressed at once, and are seldom needed.
       (:failed(reason), none) => if role is :log {
         @warn("couldn't open a file that had the log's name: {reason}")
+      } else if reason is not :missing {
+        // A missing copy isn't news, since many are compressed at once and few are needed.
+        @warn("couldn't open a copy of the log: {reason}")
       }
       (:due, none) => panic("a settled lead has been tried")
     }

@@ -285,3 +285,13 @@ test "a link's target is followed through its rotations, and so is the link when
   rename("next", "log")
   expect follower.new_lines() == "3\n"
 }
+
+test "a copy that can't be read is reported, and the log is still followed" {
+  var follower = follow("old\n")
+  append("log", "lost\n")
+  copy_and_truncate("log", "log.1")
+  Fs.denied = ["log.1"]
+  append("log", "a\n")
+  expect follower.new_lines() == "a\n"
+  expect Log.lines[0].contains("couldn't open a copy of the log")
+}
