@@ -12,3 +12,17 @@
 4. A step's command starts only after the previous step's wait has matched.
 5. Once a wait has timed out, no other command starts.
 6. A wait ends only at a line that contains its text, and never at one that was finished before the log was first watched.
+
+README.md ("Rotation") lists the cases in which Linux leaves no way to keep rules 1, 2 and 6.
+
+## Other rules
+- A line that's half written when the watch begins counts, whole, once it's finished.
+- Half a line is never joined to the start of another file. After a truncation it's dropped, unless the log was copied first, in which case the writer is taken to be carrying on.
+- A different file that takes the log's name is all new, whatever it holds. That includes the new target of a symbolic link, and the result of `sed -i`.
+- A symbolic link is checked every 20 ms, so a target that it has for less time may be missed. So may a log that's rotated within that time in a folder that's new, or can't be watched.
+- Steps share a position if their paths are the same apart from `.`, doubled slashes and the working folder. Two links to one file are two logs.
+- Up to 128 files stay open for each log, and then the rotated file that has been quiet longest is closed. A rotated file that's truncated after a new log has appeared is no longer followed.
+- A log that exists but can't be read, or isn't a regular file, fails its first step before the command starts. One that turns up unreadable later is tried again until the timeout, with a warning.
+- If there's a backlog when the time is up, reading goes on for up to a second more, and a line that's found then counts.
+- A result shows at most 200 bytes of the matched line, with control characters replaced. A line may be any length, and is held in memory until its newline.
+- SIGINT, SIGTERM and SIGHUP interrupt the current step, skip the rest, and then end the program by that signal.
