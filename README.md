@@ -51,13 +51,13 @@ A value is the rest of its line, without the spaces around it. Blank lines, and 
 - **Copied and truncated.** Unread lines are taken from the copy, if that's a new file in the same folder with a name like node.log.1, node.log-20270107, node.log.old or node.log.bak. A copy over an existing file is only used if it continues what was last read.
 - **Truncated.** The log is read again from its start.
 
-Changes are usually read within a millisecond, but Linux doesn't make a writer wait for a reader, or say that a change was a truncation. So these cases are out of reach:
+Changes are read as soon as they're reported, but Linux doesn't make a writer wait for a reader, or say that a change was a truncation. So these cases are out of reach:
 - A line is missed if it's destroyed before it can be read, by a truncation with no usable copy, or because a new log is removed or leaves the folder before it's opened. The second is logged as a warning.
-- If a log is truncated and instantly refilled with the same bytes *and more*, only the extra lines are seen. The same bytes alone, as from a second `echo ready > node.log`, are seen as new. `touch -m` looks just like that, and so makes the log be read again. A plain `touch` doesn't.
+- If a log is truncated and refilled with the same bytes *and more* before it's next read, only the extra lines are seen. The same bytes alone, as from a second `echo ready > node.log`, are seen as new. `touch -m` looks just like that, and so makes the log be read again. A plain `touch` doesn't.
 
 ## What's proved
 - A step's command starts only after the previous step's wait has matched, and none starts once a wait has timed out. No command starts twice, and success is reported only if every wait matched.
 - Splitting the bytes that were read into lines loses and repeats nothing, and holds back a line until its newline.
-- A log's waits take turns. A line ends the current one exactly when it contains that wait's text, and never ends two.
+- A log's waits take turns. A line that's examined ends the current one exactly when it contains that wait's text, and never ends two.
 
-The rest is only tested. That includes reading each byte once through rotations, giving each step its own log and text, the timing of timeouts, the runbook's format, and signals. src/exactly_once.tests compares what's read with what was written, under generated rotations. The scripts in test/ use real files, processes and signals.
+The rest is only tested. That includes reading each byte once through rotations, passing every finished line to the waits, giving each step its own log and text, the timing of timeouts, the runbook's format, and signals. src/exactly_once.tests compares what's read with what was written, under generated rotations. The scripts in test/ use real files, processes and signals.
