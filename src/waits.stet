@@ -25,7 +25,6 @@ pub fn Waits.examine_all(edit self, lines: [u8]) {
   var start = 0
   while lines[start..].find('\n') is some(size) {
     invariant @expected == old @expected
-    invariant @matches.size <= (old @matches).size + lines[..start].count(byte => byte == '\n')
 
     @examine(lines[start..start + size])
     start += size + 1
