@@ -19,6 +19,7 @@ README.md ("Rotation") lists the cases in which Linux leaves no way to keep rule
 - A line that's half written when the watch begins counts, whole, once it's finished.
 - Half a line is never joined to the start of another file. After a truncation it's dropped, unless the log was copied first, in which case the writer is taken to be carrying on.
 - A different file that takes the log's name is all new, whatever it holds. That includes the new target of a symbolic link, and the result of `sed -i`.
+- A `fresh` step only skips lines. It still follows the files that were rotated during earlier steps.
 - A symbolic link is checked every 20 ms, so a target that it has for less time may be missed. So may a log that's rotated within that time in a folder that's new, or can't be watched.
 - Steps share a position if their paths are the same apart from `.`, doubled slashes and the working folder. Two links to one file are two logs.
 - Up to 128 files stay open for each log, and then the rotated file that has been quiet longest is closed. A rotated file that's truncated after a new log has appeared is no longer followed.

@@ -35,12 +35,17 @@ pub type Progress =
 // first `look` on.
 pub fn Follower.start(path: Path) -> Follower {
   var follower = Follower { path, arrivals: Arrivals.new(path) }
-  file = file_details.open_regular_file(path) catch io.Error { reason: :missing, .. } {
-    return follower
-  }
-
-  follower.files.push(LogFile { source: Source.from_end(file), last_active_look: 0 })
+  follower.skip_to_end()
   follower
+}
+
+// Skips the lines that have been finished so far. Unlike a new follower, this one still has the
+// rotated files, which the service may go on writing to, or which may get the log's name back.
+pub fn Follower.skip_to_end(edit self) {
+  @arrivals = Arrivals.new(@path)
+  @writes_read = 0
+  @add_file(file_details.open_regular_file(@path)) catch io.Error { reason: :missing, .. } {}
+  for edit file in @files { file.source.skip_to_end() }
 }
 
 // Returns the next finished lines, a few chunks at most.

@@ -12,8 +12,16 @@ const poll_interval = 20ms
 
 pub type Logs { watches: List<LogWatch> }
 
-// The steps that take turns on one log. A `fresh` step begins another such run.
-type LogWatch { path: Path, steps: List<Size>, waits: Waits, follower: Follower? = none }
+// The steps that take turns on one log. A `fresh` step begins another such run, which takes over
+// this one's follower.
+type LogWatch {
+  name: Text,
+  path: Path,
+  steps: List<Size>,
+  waits: Waits,
+  is_last_on_log: Bool,
+  follower: Follower? = none,
+}
 
 type Group { name: Text, steps: List<Size> }
 
@@ -30,10 +38,14 @@ pub fn Logs.new(steps: [Step]) -> Logs {
   }
 
   watches = groups.map(group => LogWatch {
+    name: group.name,
     // The runbook is the operator's own, and may run any command anyway.
     path: system.any_path(steps[group.steps[0]].log),
     steps: group.steps,
     waits: Waits.new(group.steps.map(index => steps[index].expected)),
+    is_last_on_log: not groups.any(
+      other => other.name == group.name and other.steps[0] > group.steps[0]
+    ),
   })
 
   Logs { watches }
@@ -48,8 +60,15 @@ fn full_name(log: Str, working_folder: Str) -> Text {
 
 // Starts following the step's log, unless it carries on from an earlier step.
 pub fn Logs.begin_step(edit self, index: Size) {
-  for edit watch in @watches {
-    if watch.steps[0] == index { watch.follower = Follower.start(watch.path) }
+  at = @watches.find_where(watch => watch.steps[0] == index) else return
+  earlier = @watches[..at].find_last_where(watch => watch.name == @watches[at].name)
+  if earlier is some(from) { @watches[at].follower = @watches[from].follower.take() }
+
+  edit watch = @watches[at]
+  if edit watch.follower is some(follower) {
+    follower.skip_to_end()
+  } else {
+    watch.follower = Follower.start(watch.path)
   }
 }
 
@@ -66,7 +85,7 @@ pub fn Logs.examine(edit self) -> Progress {
     edit follower = watch.follower else continue
     look = follower.look()
     watch.waits.examine_all(look.lines)
-    if watch.waits.is_done() {
+    if watch.waits.is_done() and watch.is_last_on_log {
       watch.follower = none
     } else if progress is :idle or look.progress is :behind {
       progress = look.progress

@@ -1,7 +1,7 @@
 import sim
 import system { Disks, FakeDisk, FakeLog }
 import unix { FakeWatch }
-import ./service { append, rename }
+import ./service { append, copy_and_truncate, rename, truncate }
 
 with Fs, Disk, Disks, FileInfo, FileControl = FakeDisk.new(),
   Watch = FakeWatch.new(),
@@ -56,6 +56,68 @@ test "a fresh step, like the first on its log, ignores the lines before it" {
   expect logs.line_for(1) == "up 3"
   logs.begin_step(2)
   expect logs.line_for(2) is none
+}
+
+// Runs a step that matches "up 1", and then begins a fresh one once `meanwhile` has changed the
+// log.
+fn fresh_after(meanwhile: fn(edit Logs) fails io.Error) -> Logs {
+  var logs = logs_of([step("a", "up"), step("a", "up", is_fresh: true)])
+  logs.begin_step(0)
+  append("a", "up 1\n")
+  expect logs.line_for(0) == "up 1"
+  meanwhile(edit logs)
+  logs.begin_step(1)
+  expect logs.line_for(1) is none
+  logs
+}
+
+test "a fresh step sees what the service writes to a log that was rotated before it" {
+  var logs = fresh_after((edit _) => {
+    rename("a", "a.1")
+    append("a.1", "up 2\n")
+    if each(true, false) { append("a", "up 3\n") }
+  })
+
+  append("a.1", "up 4\n")
+  expect logs.line_for(1) == "up 4"
+}
+
+test "a line doesn't count again for a fresh step when its file gets the log's name back" {
+  var logs = fresh_after((edit _) => rename("a", "away"))
+  rename("away", "a")
+  expect logs.line_for(1) is none
+  append("a", "up 2\n")
+  expect logs.line_for(1) == "up 2"
+}
+
+test "a fresh step ignores what's unread in a copy, or in a log that came and went" {
+  var logs = fresh_after((edit _) => {
+    append("a", "up 2\n")
+    copy_and_truncate("a", "a.1")
+    for name in ["a.2", "a.3"] {
+      rename("a", "./{name}")
+      append("a", "up 3\n")
+    }
+  })
+
+  truncate("a")
+  append("a", "up 4\n")
+  expect logs.line_for(1) == "up 4"
+}
+
+test "a fresh step sees the whole of a line whose start was copied away before it" {
+  var logs = fresh_after((edit earlier) => {
+    append("a", "u")
+    copy_and_truncate("a", "a.1")
+    _ = earlier.line_for(0)
+  })
+
+  append("a", "p 2\n")
+  expect logs.line_for(1) == "up 2"
+}
+
+test "a fresh step fails if its log can no longer be read" {
+  expect fresh_after((edit _) => { Fs.denied = ["a"] }) fails io.Error { reason: :denied, .. }
 }
 
 test "a log is closed after its last match" {

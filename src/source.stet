@@ -37,14 +37,19 @@ pub type Reading =
   | copy_used_up
   | truncated
 
-// For a file whose lines are all new.
 pub fn Source.from_start(take file: io.File) -> Source {
   Source { identity: file.stat(), cursor: Cursor.at_start(), file }
 }
 
-// For a file whose finished lines were written before the watch began.
-pub fn Source.from_end(take file: io.File) -> Source {
-  Source { identity: file.stat(), cursor: Cursor.after_last_line(file), file }
+// Skips the lines that the file has, and those in its copies.
+pub fn Source.skip_to_end(edit self) {
+  // If it's at the end already, the cursor may hold half a line that was copied out of the file.
+  is_at_end = @cursor.peek(@file, @file.size()) is some([])
+  if not is_at_end { @cursor = Cursor.after_last_line(@file) }
+  @copies.clear()
+  @was_copied = false
+  @rest = none
+  @was_rewritten = false
 }
 
 pub fn Source.stat(self) -> io.Stat { @file.stat() }

@@ -66,6 +66,17 @@ tick >> log
 END
 rm -r large
 
+echo "fresh-after-rename"
+: > log
+{
+  printf 'step s\nrun mv log away; echo ready 1 >> away\nwatch log\nexpect ready\ntimeout 30s\n'
+  printf 'step s\nrun echo ready 2 >> away\nwatch log\nexpect ready\ntimeout 30s\nfresh\n'
+  printf 'step s\nrun mv away log; echo ready 3 >> log\nwatch log\nexpect ready\ntimeout 30s\nfresh\n'
+} > steps
+"$PROGRAM" steps > results 2> errors
+sed 's/.* ready //' results > seen
+seq 3 | diff - seen
+
 echo "same-bytes-again"
 echo ready > log
 for _ in 1 2 3; do printf 'step s\nrun echo ready > log\nwatch log\nexpect ready\ntimeout 30s\n'; done > steps
