@@ -47,8 +47,9 @@ pub data Service {
   log: Text,
   reading_time: Duration,  // The reader has caught up after this long.
   pace: Pace = :stalled,
+  word: Text = "",  // Goes in each piece that's written. Two halves of a line join their words.
   file: io.File? = none,  // The log is opened, or created, when it's first needed.
-  written: Text = "",     // What the reader has to see.
+  written: Text = "",  // What the reader has to see.
   piece_count: Size = 0,
   old_logs: Size = 0,
   may_move_back: Bool = false,
@@ -121,6 +122,17 @@ pub fn Service.prepare_for_watch(edit self) {
 
 pub fn Service.forget_finished_lines(edit self) { @written = @written.split('\n').last() else "" }
 
+// Forgets the finished lines up to the first that contains `text`, and returns that one.
+pub fn Service.take_line_with(edit self, text: Str) -> Text? {
+  while @written.cut('\n') is (line, some(rest)) {
+    taken = "{line}"
+    @written = "{rest}"
+    if taken.contains(text) { return taken }
+  }
+
+  none
+}
+
 pub fn Service.finish_line(edit self) {
   if not @written.is_empty() and not @written.ends_with("\n") { @write(ends_line: true) }
 }
@@ -143,7 +155,7 @@ fn Service.open_log(edit self) -> io.File {
 // Each piece is different, as in a log with timestamps.
 fn Service.write(edit self, ends_line: Bool) {
   if @file is none { @file = @open_log() }
-  piece = "<{@piece_count}>{if ends_line { "\n" } else { "" }}"
+  piece = if ends_line { "{@word}<{@piece_count}>\n" } else { "<{@piece_count}>{@word}" }
   if @file is some(file) { file.add(piece) }
   @piece_count += 1
   @written += piece
