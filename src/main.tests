@@ -5,7 +5,7 @@ import sim
 import sockets { FakeSignals }
 import system { Disks, FakeDisk, FakeEnv, FakeLog, FakeStdout }
 import tasks
-import unix { FakeWatch }
+import unix { FakeWatch, SignalKind }
 import ./service { append, rename }
 
 with Env = FakeEnv { vars: Map(), arguments: ["steps"] },
@@ -119,6 +119,41 @@ test "a signal stops the command, and no other starts" {
   _ = run_beside(() => write_after(1s, "ready\nready\n"))
   expect results() == ["[1/3] interrupted: a", "[2/3] skipped: b", "[3/3] skipped: c"]
   expect Exec.calls.size == 1 and Exec.signals == [:term]
+}
+
+test "no command starts after a signal, whenever that comes" {
+  // Each step pauses for 20 ms, and then takes 40 ms to see its command end.
+  for name in ["a", "b", "c"] { give_script(name, Script { steps: [:sleep(30ms)] }) }
+  time = 1ms + 10ms * each(0..18)
+  signal = each(SignalKind.int, :term, :hup)
+  Signals.after(time, signal)
+  exit_code = run_beside(() => write_after(40ms, "ready\nready\nready\n"))
+
+  finished = time.ms() / 60
+  is_running = time.ms() % 60 > 20
+  expect Exec.calls.size == finished + if is_running { 1 } else { 0 }
+  expect results().count(line => line.contains("] ok: ")) == finished
+  expect results()[finished].contains("] interrupted: ")
+  expect exit_code == 1 and Signals.exit_with_signal(signal) called
+}
+
+test "a failure stops the checklist for one second after the line, and no longer" {
+  is_in_time = each(true, false)
+  give_script("a", Script { steps: [:sleep(if is_in_time { 1970ms } else { 1990ms })], code: 3 })
+  exit_code = run_beside(() => write_after(1s, "ready\nready\nready\n"))
+  expect (exit_code, Exec.calls.size) == if is_in_time { (1, 1) } else { (0, 3) }
+}
+
+test "a command that fails stops the checklist, even if its line came before it began" {
+  give_script("a", Script { steps: [:sleep(100ms)] })
+  give_script("b", Script { steps: [:sleep(500ms)], code: 3 })
+  expect run_beside(() => write_after(50ms, "ready\nready\nready\n")) == 1
+  expect results()[1..] == ["[2/3] failed: b: the command exited with code 3", "[3/3] skipped: c"]
+}
+
+test "a line that comes just after the deadline doesn't count" {
+  expect run_beside(() => write_after(10021ms, "ready\nready\nready\n")) == 1
+  expect Exec.calls.size == 1
 }
 
 test "nothing is run from a runbook that's missing or has a mistake" {
