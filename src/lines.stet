@@ -20,3 +20,9 @@ pub fn LineBuffer.add(edit self, bytes: [u8]) -> List<u8> {
   finished.extend(bytes[..last_newline + 1])
   finished
 }
+
+// The finished lines in `bytes`, without their newlines.
+pub spec fn lines_in(bytes: [u8]) -> [[u8]] {
+  parts = bytes.parts('\n')
+  parts[..parts.size - 1]
+}
