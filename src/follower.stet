@@ -11,7 +11,7 @@ import ./source { Source }
 const max_open_files = 128
 
 pub type Follower {
-  path: Path,
+  pub readonly path: Path,
   arrivals: Arrivals,
   files: List<LogFile> = [],  // In the order that they had the log's name.
   look_count: Size = 0,
@@ -35,13 +35,15 @@ pub type Progress =
 // first `look` on.
 pub fn Follower.start(path: Path) -> Follower {
   var follower = Follower { path, arrivals: Arrivals.new(path) }
-  follower.skip_to_end()
+  follower.skip_to_end(path)
   follower
 }
 
 // Skips the lines that have been finished so far. Unlike a new follower, this one still has the
 // rotated files, which the service may go on writing to, or which may get the log's name back.
-pub fn Follower.skip_to_end(edit self) {
+// `path` may be another spelling of the log's name.
+pub fn Follower.skip_to_end(edit self, path: Path) {
+  @path = path
   @arrivals = Arrivals.new(@path)
   @writes_read = 0
   @add_file(file_details.open_regular_file(@path)) catch io.Error { reason: :missing, .. } {}
@@ -68,7 +70,11 @@ pub fn Follower.look(edit self) -> Look {
 
 // Waits until the log may have changed, or the task is canceled or runs out of time. Not every
 // change ends the wait, so give it a time limit.
-pub fn Follower.wait(edit self) { @arrivals.wait() }
+pub fn Follower.wait(edit self) {
+  claim @path == old @path
+
+  @arrivals.wait()
+}
 
 // A file that's already being read keeps its position, so a rename there and back repeats nothing.
 fn Follower.add_file(edit self, take file: io.File) {

@@ -4,52 +4,52 @@ import io
 import system
 import tasks
 import ./follower { Follower, Progress }
+import ./groups { Group, Groups }
+import ./lines { lines_in }
 import ./runbook { Step }
-import ./waits { Waits }
+import ./waits { Waits, ending_lines }
 
 // Some changes aren't reported, such as a new folder or another machine's write to a shared disk.
 const poll_interval = 20ms
 
-pub type Logs { watches: List<LogWatch> }
+// There's a watch for each group of steps.
+pub type Logs { pub readonly groups: Groups, watches: List<LogWatch> }
+  claim @watches.size == @groups.all.size
+  claim every at, watch in @watches { watch.serves(@groups.all[at], @groups.steps) }
 
-// The steps that take turns on one log. A `fresh` step begins another such run, which takes over
-// this one's follower.
-type LogWatch {
-  name: Text,
-  path: Path,
-  steps: List<Size>,
-  waits: Waits,
-  is_last_on_log: Bool,
-  follower: Follower? = none,
+// The next group on the same log takes over the follower.
+type LogWatch { path: Path, waits: Waits, follower: Follower? = none }
+
+// The watch waits for the texts of the group's steps, in the log that they name.
+spec fn LogWatch.serves(self, group: Group, steps: [Step]) -> Bool {
+  @waits.expected.size == group.steps.size
+    and (every turn, index in group.steps { steps.get(index)?.expected == @waits.expected[turn] })
+    and group.steps.first() is some(first)
+    and first < steps.size
+    and @path == path_of(steps[first])
+    and (@follower is not some(follower) or follower.path == @path)
 }
 
-type Group { name: Text, steps: List<Size> }
-
 pub fn Logs.new(steps: [Step]) -> Logs {
-  working_folder = io.real_path(".")
-  var groups = List<Group>()
-  for index, step in steps {
-    name = full_name(step.log, working_folder)
-    if not step.is_fresh and groups.find_last_where(group => group.name == name) is some(at) {
-      groups[at].steps.push(index)
-    } else {
-      groups.push(Group { name, steps: [index] })
+  claim if succeeds { result.groups.steps == steps }
+  claim if succeeds {
+    any io.real_path(_) returned folder {
+      every index, step in steps { result.groups.logs[index] == full_name(step.log, folder) }
     }
   }
 
-  watches = groups.map(group => LogWatch {
-    name: group.name,
-    // The runbook is the operator's own, and may run any command anyway.
-    path: system.any_path(steps[group.steps[0]].log),
-    steps: group.steps,
+  working_folder = io.real_path(".")
+  groups = Groups.new(steps, steps.map(step => full_name(step.log, working_folder)))
+  watches = groups.all.map(group => LogWatch {
+    path: path_of(steps[group.steps[0]]),
     waits: Waits.new(group.steps.map(index => steps[index].expected)),
-    is_last_on_log: not groups.any(
-      other => other.name == group.name and other.steps[0] > group.steps[0]
-    ),
   })
 
-  Logs { watches }
+  Logs { groups, watches }
 }
+
+// The runbook is the operator's own, and may run any command anyway.
+fn path_of(step: Step) -> Path { system.any_path(step.log) }
 
 // Gives a.log, ./a.log and /here/a.log one name. Links aren't resolved, since they may be
 // repointed.
@@ -60,32 +60,71 @@ fn full_name(log: Str, working_folder: Str) -> Text {
 
 // Starts following the step's log, unless it carries on from an earlier step.
 pub fn Logs.begin_step(edit self, index: Size) {
-  at = @watches.find_where(watch => watch.steps[0] == index) else return
-  earlier = @watches[..at].find_last_where(watch => watch.name == @watches[at].name)
-  if earlier is some(from) { @watches[at].follower = @watches[from].follower.take() }
+  spec place = old @groups.place_of(index)
+  claim if succeeds and place is some((at, 0)) {
+    @watches[at].follower is not none and Follower.skip_to_end returned _
+  }
 
-  edit watch = @watches[at]
-  if edit watch.follower is some(follower) {
-    follower.skip_to_end()
+  // A step that carries on skips no lines, and no step disturbs another log.
+  claim if place is not some((_, 0)) { Follower.skip_to_end never called }
+  claim every at, watch in old @watches {
+    identical(@watches[at], watch)
+      or place is some((own, 0)) and at <= own and @groups.all[at].log == @groups.all[own].log
+  }
+
+  some((at, 0)) = @groups.place_of(index) else return
+  path = @watches[at].path
+  earlier = @groups.all[..at].find_last_where(group => group.log == @groups.all[at].log)
+  if earlier is some(from) and @watches[from].follower.take() is some(taken) {
+    var follower = taken
+    follower.skip_to_end(path)
+    @watches[at].follower = follower
   } else {
-    watch.follower = Follower.start(watch.path)
+    @watches[at].follower = Follower.start(path)
   }
 }
 
 // Returns the line that ends the step's wait, once there is one.
 pub fn Logs.match_for(self, index: Size) -> [u8]? {
-  watch = try @watches.first_where(each => each.steps.has(index))
-  try watch.waits.matches.get(try watch.steps.find(index))
+  claim if result is some(line) {
+    index < @groups.steps.size and line.contains(@groups.steps[index].expected)
+  }
+
+  // It's the line for the step's own turn, out of those that its group's watch has examined.
+  claim every at, group in @groups.all {
+    spec waits = @watches[at].waits
+    every turn, step in group.steps {
+      if step == index {
+        result == ending_lines(waits.expected, waits.examined).get(turn)
+      }
+    }
+  }
+
+  (at, turn) = try @groups.place_of(index)
+  try @watches[at].waits.matches.get(turn)
 }
 
 // Examines the new lines of every log, and returns the progress of the one that's furthest behind.
 pub fn Logs.examine(edit self) -> Progress {
+  // Each log that's being followed is read once, and its waits get all those lines and no others.
+  claim if succeeds {
+    Follower.look.calls.size == (old @watches).count(watch => watch.follower is not none)
+      and every at, watch in old @watches { is_examined(watch, @watches[at]) }
+  }
+
+  // A log is only closed once no step needs it.
+  claim every at, watch in old @watches { is_kept(watch, @watches[at], @groups.is_last_on_log(at)) }
+
   var progress = Progress.idle
-  for edit watch in @watches {
+  for at, edit watch in @watches {
+    invariant Follower.look.calls.size
+      == (old @watches)[..at].count(each => each.follower is not none)
+    invariant every done in 0..at { is_examined((old @watches)[done], @watches[done]) }
+
     edit follower = watch.follower else continue
     look = follower.look()
     watch.waits.examine_all(look.lines)
-    if watch.waits.is_done() and watch.is_last_on_log {
+    if watch.waits.is_done() and @groups.is_last_on_log(at) {
       watch.follower = none
     } else if progress is :idle or look.progress is :behind {
       progress = look.progress
@@ -93,6 +132,21 @@ pub fn Logs.examine(edit self) -> Progress {
   }
 
   progress
+}
+
+spec fn is_examined(was: LogWatch, now: LogWatch) -> Bool {
+  if was.follower is none {
+    now.waits.examined == was.waits.examined
+  } else {
+    any Follower.look(follower) returned look {
+      follower.path == was.path and now.waits.examined == was.waits.examined + lines_in(look.lines)
+    }
+  }
+}
+
+spec fn is_kept(was: LogWatch, now: LogWatch, is_last_on_log: Bool) -> Bool {
+  is_needed = not is_last_on_log or now.waits.matches.size < now.waits.expected.size
+  was.follower is none or now.follower is not none or not is_needed
 }
 
 // Waits until it's worth calling `examine` again, or for `longest`.

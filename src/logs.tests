@@ -30,6 +30,13 @@ test "a step carries on from the previous match, however it spells the log's nam
   expect logs.line_for(1) == "up 2"
 }
 
+test "logs with different paths aren't taken for one" {
+  names = ["a", "b/a", "ba", ".a", "a.", "A", "../a", "/a", "/there/a"].map(
+    log => full_name(log, "/here")
+  )
+  expect Set.of(names).size == names.size
+}
+
 test "a log is followed while another step waits on another log" {
   var logs = logs_of([step("a", "up"), step("b", "up"), step("a", "joined")])
   logs.begin_step(0)
