@@ -28,6 +28,16 @@ pub fn run(steps: [Step]) -> Bool {
 
   claim before Commands.start(_, _, _) { Runner.wait_for_line never returned :timed_out }
 
+  // Nor does one start after a failure or a signal, even one that came after the step's line.
+  claim before Commands.start(_, _, _) { is_unhindered() }
+
+  // A step only begins once the one before it has passed. It begins once, and as it was written.
+  claim before Runner.run_step(_, index, step) {
+    (index == 0 or has_passed(steps, index - 1))
+      and Runner.run_step(index: index) never called
+      and steps.get(index) == step
+  }
+
   // No command runs twice, or in place of another.
   claim before Commands.start(_, index, line) {
     Commands.start(index: index) never called
@@ -35,14 +45,34 @@ pub fn run(steps: [Step]) -> Bool {
       and line == steps[index].command
   }
 
+  // A service that an earlier step started is never stopped.
+  claim before Commands.stop(_, index) {
+    Runner.run_step(index: index) never returned :matched(_, _)
+  }
+
   // Success is never reported while a step is still owed its line.
   claim if succeeds and result {
     every index in 0..steps.size { Runner.wait_for_line(index: index) returned :matched(_, _) }
   }
 
+  // Failure is only reported if a step was tried, and didn't pass.
+  claim if succeeds {
+    result == every Runner.run_step(_, _, _) returned outcome { outcome is :matched(_, _) }
+  }
+
   var runner = Runner { logs: Logs.new(steps), commands: Commands.new() }
   var is_passing = true
   for index, step in steps {
+    invariant runner.logs.groups.steps == steps
+    invariant if is_passing { index == 0 or has_passed(steps, index - 1) }
+    invariant if is_passing {
+      is_unhindered() and Runner.wait_for_line never returned :timed_out
+    }
+
+    invariant if is_passing {
+      every earlier in 0..index { Runner.wait_for_line(index: earlier) returned :matched(_, _) }
+    }
+
     outcome: Outcome = if is_passing { runner.run_step(index, step) } else { :skipped }
     if outcome is not :matched(_, _) {
       is_passing = false
@@ -57,10 +87,37 @@ pub fn run(steps: [Step]) -> Bool {
   is_passing
 }
 
+spec fn is_unhindered() -> Bool {
+  Runner.obstacle never returned some(_) and is_interrupted never returned true
+}
+
+// The step got its own line, and its command hadn't failed by the end of the step.
+spec fn has_passed(steps: [Step], index: Int) -> Bool {
+  any Runner.run_step(runner, at, _) returned :matched(line, _) {
+    at == index and runner.logs.groups.steps == steps and runner.has_passed(at, line)
+  }
+}
+
+spec fn Runner.has_passed(self, index: Size, line: [u8]) -> Bool {
+  @logs.match_for(index) == line
+    and index < @logs.groups.steps.size
+    and line.contains(@logs.groups.steps[index].expected)
+    and @commands.status(index) is some(:running | :exited(0))
+}
+
+spec fn went_smoothly(index: Size) -> Bool {
+  is_unhindered()
+    and Runner.wait_for_line(index: index) returned :matched(_, _)
+    and Runner.wait_for_line never returned :timed_out
+}
+
 fn Runner.run_step(edit self, index: Size, step: Step) -> Outcome {
+  claim @logs.groups.steps == old @logs.groups.steps
+  claim if result is :matched(line, _) { @has_passed(index, line) and went_smoothly(index) }
+
   logging.log(:info, "step started", [("name", "{step.name}")], [("step", index + 1)])
   @attempt_step(index, step) catch e {
-    if tasks.is_canceled() { return :interrupted }
+    if is_interrupted() { return :interrupted }
     match e {
       CannotStart(failure) => :cannot_start(failure.reason)
       io.Error(failure) => :unreadable_log(failure)
@@ -69,10 +126,31 @@ fn Runner.run_step(edit self, index: Size, step: Step) -> Outcome {
 }
 
 fn Runner.attempt_step(edit self, index: Size, step: Step) -> Outcome {
+  claim @logs.groups.steps == old @logs.groups.steps
+  claim if succeeds and result is :matched(line, _) { @has_passed(index, line) }
+  claim if succeeds and result is :matched(_, _) { went_smoothly(index) }
+
   // The watch has to be in place before the command can write anything.
+  claim before Commands.start(_, _, _) { Logs.begin_step(index: index) returned _ }
+  claim before Runner.wait_for_line(_, _, timeout) {
+    Commands.start returned _ and timeout == step.timeout
+  }
+
+  // A signal is looked for after the pause, just before the command starts.
+  claim before Commands.start(_, _, _) {
+    after Runner.follow_until(_, _, _) returned _ { is_interrupted returned false }
+  }
+
+  // After the match, the command gets its time to fail. Then it, and a signal, are checked again.
+  claim if succeeds and result is :matched(_, _) {
+    (after Runner.wait_for_line(_, _, _) returned _ {
+      Runner.follow_until(limit: exit_grace) returned _
+    }) and after Runner.follow_until(_, _, _) returned _ { is_interrupted returned false }
+  }
+
   @logs.begin_step(index)
   @follow_until(file_clock_tick, _ => false)
-  if tasks.is_canceled() { return :interrupted }
+  if is_interrupted() { return :interrupted }
 
   @commands.start(index, step.command)
   outcome = @wait_for_line(index, step.timeout)
@@ -84,6 +162,8 @@ fn Runner.attempt_step(edit self, index: Size, step: Step) -> Outcome {
 
 fn Runner.wait_for_line(edit self, index: Size, timeout: Duration) -> Outcome {
   claim if succeeds and result is :matched(line, _) { @logs.match_for(index) == line }
+  claim if succeeds and result is :timed_out { @logs.match_for(index) is none }
+  claim if succeeds and result is :matched(_, _) { is_unhindered() }
 
   start = Clock.monotonic()
   @follow_until(timeout, runner => {
@@ -102,16 +182,29 @@ fn Runner.wait_for_line(edit self, index: Size, timeout: Duration) -> Outcome {
 
 // What stops a step, whether or not its line has come.
 fn Runner.obstacle(self, index: Size) -> Outcome? {
-  if tasks.is_canceled() { return :interrupted }
+  if is_interrupted() { return :interrupted }
   status = try @commands.status(index)
   if status.is_failure() { :command_failed(status) } else { none }
 }
 
+// A signal cancels the task. Claims can name this function, and can't name the one that it calls.
+fn is_interrupted() -> Bool { tasks.is_canceled() }
+
 // Follows the logs and the commands until `is_done`, the time limit or a cancel.
 fn Runner.follow_until(edit self, limit: Duration, is_done: fn(Runner) -> Bool) {
+  claim @logs.keeps_matches_of(old @logs)
+  claim every index: Size {
+    (@commands.status(index) is none) == (old @commands.status(index) is none)
+  }
+
   deadline = Clock.monotonic() + limit
   var catch_up_deadline: MonotonicTime? = none
   while tasks.yield_now() {
+    invariant @logs.keeps_matches_of(old @logs)
+    invariant every index: Size {
+      (@commands.status(index) is none) == (old @commands.status(index) is none)
+    }
+
     // The time is read first, so that the last look at the logs begins after the deadline.
     now = Clock.monotonic()
     @commands.collect_exits()

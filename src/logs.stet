@@ -16,6 +16,16 @@ const poll_interval = 20ms
 pub type Logs { pub readonly groups: Groups, watches: List<LogWatch> }
   claim @watches.size == @groups.all.size
   claim every at, watch in @watches { watch.serves(@groups.all[at], @groups.steps) }
+  claim every method { @keeps_matches_of(old self) }
+
+// A step's line never changes once it has come.
+pub spec fn Logs.keeps_matches_of(self, was: Logs) -> Bool {
+  identical(@groups, was.groups)
+    and @watches.size == was.watches.size
+    and every at, watch in was.watches {
+      watch.waits.matches.is_prefix_of(@watches[at].waits.matches)
+    }
+}
 
 // The next group on the same log takes over the follower.
 type LogWatch { path: Path, waits: Waits, follower: Follower? = none }
