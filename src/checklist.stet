@@ -55,6 +55,8 @@ pub fn run(steps: [Step]) -> Bool {
     every index in 0..steps.size { Runner.wait_for_line(index: index) returned :matched(_, _) }
   }
 
+  claim if succeeds and result { is_unhindered() }
+
   // Failure is only reported if a step was tried, and didn't pass.
   claim if succeeds {
     result == every Runner.run_step(_, _, _) returned outcome { outcome is :matched(_, _) }

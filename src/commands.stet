@@ -35,6 +35,14 @@ pub fn Commands.new() -> Commands { Commands {} }
 
 // Starts the command of the step at `index`.
 pub fn Commands.start(edit self, index: Size, line: Str) {
+  // It starts one shell, for this line, and fails unless that did start.
+  claim exec.start_detached.calls.size == 1
+  claim before exec.start_detached(command, _) {
+    command == exec.any_program("sh", ["-c", "exec >&2; {line}"])
+  }
+
+  claim succeeds == (exec.start_detached returned :started(_))
+
   // Its output goes straight to our standard error, since standard output is kept for the results
   // and a pipe would break when we exit.
   command = exec.any_program("sh", ["-c", "exec >&2; {line}"])
@@ -64,6 +72,10 @@ pub fn Commands.collect_exits(edit self) {
 // Ends the step's command and its process group, if it's still running. This works after Ctrl-C
 // too.
 pub fn Commands.stop(edit self, index: Size) {
+  claim before signal_and_wait(child, _) {
+    any command in old @started { command.index == index and command.child == child }
+  }
+
   for edit command in @started {
     if command.index != index or command.status is not :running { continue }
 

@@ -6,10 +6,22 @@ import io
 import sockets
 import ./checklist
 import ./commands
+import ./follower
+import ./logs
 import ./runbook
+import ./waits
 
 // So the claims of checklist.run cover every command.
 claim never uses programs except [checklist.run]
+claim never uses Exec.spawn except [commands.Commands.start]
+claim never uses Exec.signal except [commands.Commands.stop]
+
+// So those of Logs.examine cover every line that's read, and every line that's examined.
+claim never uses follower.Follower.look except [logs.Logs.examine]
+claim never uses waits.Waits.examine_all except [logs.Logs.examine]
+
+// Nothing else skips lines.
+claim never uses follower.Follower.skip_to_end except [logs.Logs.begin_step]
 
 // Runs a checklist. Each step starts a command, and then waits for a line in a log.
 data Options {
@@ -19,6 +31,12 @@ data Options {
 Options is cli.Cli { file as "FILE" }
 
 fn main() -> u8 {
+  claim before checklist.run(steps) {
+    checklist.run never called and last runbook.parse returned parsed and parsed == steps
+  }
+
+  claim (result == 0) == (checklist.run returned true)
+
   options = cli.read<Options>("runbook") catch e { return cli.report(e) }
   text = io.read_text(options.file.path()) catch e { return io.report(2, "runbook: {e}") }
   steps = runbook.parse(text) catch e { return io.report(2, "runbook: {options.file}: {e}") }
