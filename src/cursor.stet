@@ -1,6 +1,6 @@
 // A position in a log file, which can tell whether the file still has what was read from it.
 import io
-import ./lines { LineBuffer }
+import ./lines { LineBuffer, are_finished }
 
 pub const chunk_size = 1 << 20
 const tail_size = 4096
@@ -15,13 +15,36 @@ pub type Cursor {
   is_in_hole: Bool = true,
   lines: LineBuffer = LineBuffer.new(),
 }
+  claim @tail.size <= @offset and @tail.is_empty() == (@offset == 0)
+
+// A file with these contents still has the last bytes that the cursor passed.
+spec fn Cursor.fits(self, contents: [u8]) -> Bool {
+  @offset <= contents.size and contents[@offset - @tail.size..@offset] == @tail
+}
 
 pub fn Cursor.at_start() -> Cursor { Cursor {} }
 
 // Starts after the file's last newline, so that a line that's half written is later seen whole.
 pub fn Cursor.after_last_line(file: io.File) -> Cursor {
+  claim never uses files except [files.read]
+  claim every contents: List<u8> {
+    if succeeds and io.holds(file.name, contents) {
+      result.fits(contents)
+        and are_finished(contents[..result.offset])
+        and not contents[result.offset..].has('\n')
+    }
+  }
+
+  claim if succeeds { result.lines.unfinished.is_empty() }
+
   var end = file.size()
   while end > 0 {
+    invariant every contents: List<u8> {
+      if io.holds(file.name, contents) {
+        0 <= end <= contents.size and not contents[end..].has('\n')
+      }
+    }
+
     start = max(end - chunk_size, 0)
 
     // If the file has just been truncated, all that's in it is new.
@@ -40,6 +63,17 @@ pub fn Cursor.after_last_line(file: io.File) -> Cursor {
 // Returns up to a chunk of what follows the cursor in a file of `size` bytes, without moving.
 // Returns none if the file doesn't have the bytes that came before the cursor.
 pub fn Cursor.peek(self, file: io.File, size: Int) -> List<u8>? {
+  claim never uses files except [files.read]
+  claim every contents: List<u8> {
+    if succeeds and io.holds(file.name, contents) and size <= contents.size {
+      if @fits(contents) and size >= @offset {
+        result == contents[@offset..min(size, @offset + chunk_size)]
+      } else {
+        result is none
+      }
+    }
+  }
+
   if size < @offset { return none }
   window = try file.read_exact(@offset - @tail.size, @tail.size + min(size - @offset, chunk_size))
   copy try window.strip_prefix(@tail)
@@ -47,6 +81,24 @@ pub fn Cursor.peek(self, file: io.File, size: Int) -> List<u8>? {
 
 // Moves past bytes that `peek` returned, and returns the lines that they finish.
 pub fn Cursor.advance(edit self, bytes: [u8]) -> List<u8> {
+  claim every contents: List<u8> {
+    if (old self).fits(contents) and appears_at(contents, bytes, old @offset) { @fits(contents) }
+  }
+
+  claim @offset == old @offset + bytes.size
+  claim @tail.size == min(old @tail.size + bytes.size, tail_size)
+
+  // Each byte is passed on or held back, apart from the zeros of a hole.
+  spec hole_size = if old @is_in_hole {
+    bytes.find_where(byte => byte != 0) else bytes.size
+  } else {
+    0
+  }
+
+  claim result + @lines.unfinished == old @lines.unfinished + bytes[hole_size..]
+  claim @is_in_hole == (old @is_in_hole and hole_size == bytes.size)
+  claim are_finished(result)
+
   @offset += bytes.size
   @tail.extend(bytes.last_items(tail_size))
   @tail = copy @tail.last_items(tail_size)
@@ -60,6 +112,9 @@ pub fn Cursor.advance(edit self, bytes: [u8]) -> List<u8> {
 // Goes back to the start of a truncated file. An unfinished line is dropped, unless the same writer
 // is thought to be carrying on with it.
 pub fn Cursor.restart(edit self, keeps_unfinished_line: Bool) {
+  claim @offset == 0
+  claim @lines.unfinished == if keeps_unfinished_line { old @lines.unfinished } else { [] }
+
   @offset = 0
   @tail.clear()
   @is_in_hole = true

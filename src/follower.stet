@@ -4,6 +4,7 @@ import io
 import logging
 import ./arrivals { Arrival, Arrivals }
 import ./cursor { chunk_size }
+import ./lines { are_finished }
 import ./source { Source }
 
 // A service may keep writing to a log that was rotated away, so those files stay open. Beyond this
@@ -52,6 +53,11 @@ pub fn Follower.skip_to_end(edit self, path: Path) {
 
 // Returns the next finished lines, a few chunks at most.
 pub fn Follower.look(edit self) -> Look {
+  // They're all the lines that its files gave, and half of one is never joined to another file's.
+  claim if succeeds {
+    are_finished(result.lines) and result.lines == accepted_lines()
+  }
+
   @look_count += 1
   for arrival in take @arrivals.open(@files.last()?.source.identity) {
     Arrival { file, role } = take arrival
@@ -67,6 +73,8 @@ pub fn Follower.look(edit self) -> Look {
   if @arrivals.is_behind() { look.progress = :behind }
   look
 }
+
+spec fn accepted_lines() -> [u8] { Source.accept.calls.flat_map(call => call.result else []) }
 
 // Waits until the log may have changed, or the task is canceled or runs out of time. Not every
 // change ends the wait, so give it a time limit.
@@ -97,6 +105,10 @@ fn Follower.add_copy(edit self, take file: io.File, is_ahead: Bool) {
 }
 
 fn Follower.read_files(edit self) -> Look {
+  claim if succeeds {
+    are_finished(result.lines) and result.lines == accepted_lines()
+  }
+
   write_count = @arrivals.write_count
 
   // The sizes are taken newest first, and the files are read oldest first. So if a writer moves on
@@ -107,6 +119,8 @@ fn Follower.read_files(edit self) -> Look {
 
   var look = Look {}
   for at, stat in stats {
+    invariant are_finished(look.lines) and look.lines == accepted_lines()
+
     is_newest = at == stats.size - 1
     if is_newest { @files[at].source.check_for_rewrite(stat, write_count) }
     reading = @files[at].source.peek(stat)

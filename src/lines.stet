@@ -9,7 +9,7 @@ pub fn LineBuffer.new() -> LineBuffer { LineBuffer {} }
 pub fn LineBuffer.add(edit self, bytes: [u8]) -> List<u8> {
   // No byte is lost, repeated or moved.
   claim result + @unfinished == old @unfinished + bytes
-  claim result.is_empty() or result.last() == '\n'
+  claim are_finished(result)
 
   last_newline = bytes.find_last('\n') else {
     @unfinished.extend(bytes)
@@ -26,3 +26,5 @@ pub spec fn lines_in(bytes: [u8]) -> [[u8]] {
   parts = bytes.parts('\n')
   parts[..parts.size - 1]
 }
+
+pub spec fn are_finished(lines: [u8]) -> Bool { lines.is_empty() or lines.last() == '\n' }

@@ -3,6 +3,7 @@ import io
 import system
 import tasks
 import ./cursor { Cursor }
+import ./lines { are_finished }
 
 // An append changes a file's time a moment before its size, so a rewrite isn't believed at once.
 const rewrite_confirmation = 20ms
@@ -107,6 +108,15 @@ pub fn Source.peek(self, stat: io.Stat) -> Reading {
 // Acts on what `peek` returned, and returns the lines that this finishes. Every copy that was made
 // before that call has to have been added, or its lines could later be read a second time.
 pub fn Source.accept(edit self, reading: Reading) -> List<u8> {
+  claim are_finished(result)
+
+  // The cursor moves past the bytes just once, and none of its lines is lost.
+  claim if reading is :appended(bytes) | :recovered(bytes) {
+    Cursor.advance.calls.size == 1 and Cursor.advance(bytes: bytes) returned result
+  } else {
+    Cursor.advance never called and result.is_empty()
+  }
+
   match reading {
     :appended(bytes) => {
       // The file is whole, so the copies are all of what it has now, and the latest has the most.
