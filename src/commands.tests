@@ -34,3 +34,13 @@ test "a missing shell is reported" {
   var commands = Commands.new()
   expect commands.start(0, "true") fails CannotStart { .. }
 }
+
+test "a command that's lost track of counts as failed" {
+  Exec.register("sh", Script {})
+  var commands = Commands.new()
+  commands.start(0, "true")
+  _ = tasks.sleep(1s)
+  Exec.wait.answer_next(:closed)
+  commands.collect_exits()
+  expect commands.status(0) is some(status) and status == :unknown and status.is_failure()
+}

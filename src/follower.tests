@@ -295,3 +295,150 @@ test "a copy that can't be read is reported, and the log is still followed" {
   expect follower.new_lines() == "a\n"
   expect Log.lines[0].contains("couldn't open a copy of the log")
 }
+
+test "a line is found behind many empty logs" {
+  var follower = follow("")
+  for number in 0..100 {
+    rename("log", "./log.{number}")
+    append("log", "")
+  }
+
+  append("log", "a\n")
+  expect follower.new_lines() == "a\n"
+}
+
+test "a rotated file isn't closed while it waits to be read" {
+  var follower = follow(""), written = "{"x".repeat(8 * chunk_size)}\n"
+  append("log", written)
+  for number in 0..max_open_files + 10 {
+    rename("log", "./log.{number}")
+    append("log", "{number}\n")
+    written += "{number}\n"
+  }
+
+  expect follower.new_lines() == written
+}
+
+test "a stray file with a copy's name isn't read when a real copy is" {
+  var follower = follow("")
+  append("log.2", "restored from an archive\n")
+  append("log", "a\n")
+  copy_and_truncate("log", "log.1")
+  expect follower.new_lines() == "a\n"
+}
+
+// Rotates the log, and returns the lines that are then read. `change` breaks in on that reading,
+// at each point where it could.
+fn read_interrupted(change: concurrent fn() fails io.Error) -> Text {
+  var follower = follow("")
+  rename("log", "log.1")
+  append("log", "a\n")
+  turns = each(0..30)
+  (lines, _) = tasks.all(
+    () => follower.new_lines(),
+    () => {
+      for _ in 0..turns { _ = tasks.sleep(0s) }
+      change()
+    },
+  )
+
+  lines + follower.new_lines()
+}
+
+test "a log that's rotated just as it's opened isn't mistaken for the next" {
+  lines = read_interrupted(() => {
+    rename("log", "log.2")
+    append("log", "b\n")
+  })
+
+  expect lines == "a\nb\n"
+}
+
+test "nor is one that's rotated between the last report and the opening" {
+  var follower = follow("")
+  rename("log", "log.1")
+  append("log", "a\n")
+  follower.wait()
+
+  // The next read finds nothing, as if this rotation came just after it.
+  rename("log", "log.2")
+  append("log", "b\n")
+  Watch.read.answer_next(:timed_out)
+  expect follower.new_lines() == "a\nb\n"
+}
+
+test "a log that's removed just after it's opened is still read" {
+  lines = read_interrupted(() => {
+    if Fs.open_count() == 2 { io.remove("log", durable: false) }
+  })
+
+  expect lines == "a\n"
+}
+
+test "each log that's replaced before it can be opened is reported" {
+  var follower = follow("")
+  for number in 1..=2 {
+    rename("log", "./log.{number}")
+    append("log", "lost\n")
+    append("next", "a\n")
+    rename("next", "log")
+    expect follower.new_lines() == "a\n"
+    expect Log.lines.count(line => line.starts_with("warn: lines may have been missed")) == number
+  }
+}
+
+test "once events are lost, the name that a log last had isn't trusted" {
+  var follower = follow("")
+  rename("log", "log.1")
+  append("log", "")
+  rename("log", "away")
+  Fs.denied = ["away"]
+  expect follower.new_lines() == ""
+
+  Fs.denied = []
+  Watch.read.answer_next(:ok([unix.Change { id: -1, kind: :events_lost }]))
+  Fs.files["away"] = copy "another service's line\n".bytes
+  expect follower.new_lines() == ""
+}
+
+test "a link in another folder is followed through quick rotations" {
+  for folder in ["links", "real"] { io.make_folders("./{folder}") }
+  append("real/a", "")
+  target = each("../real/a", "{io.real_path(".")}/real/a")
+  file_details.make_symlink(system.any_path(target), "links/log")
+  var follower = follow_path("links/log")
+  for number in 1..=2 {
+    rename("real/a", "real/a.{number}")
+    append("real/a", "{number}\n")
+  }
+
+  expect follower.new_lines() == "1\n2\n"
+}
+
+test "skipping to the end drops the copies that were being read" {
+  var follower = follow("")
+  for number in 1..=2 {
+    append("log", "{number}\n")
+    copy_and_truncate("log", "./log.{number}")
+  }
+
+  expect follower.look().lines == "1\n"
+  follower.skip_to_end("log")
+  expect follower.new_lines() == ""
+
+  // The next copy still counts.
+  append("log", "3\n")
+  copy_and_truncate("log", "log.3")
+  expect follower.new_lines() == "3\n"
+}
+
+test "skipping to the end also skips a rewrite with the same bytes" {
+  var follower = follow("")
+  append("log", "up\n")
+  expect follower.new_lines() == "up\n"
+  _ = tasks.sleep(1s)
+  truncate("log")
+  append("log", "up\n")
+  follower.skip_to_end("log")
+  expect follower.new_lines() == ""
+}
