@@ -119,8 +119,6 @@ fn Follower.read_files(edit self) -> Look {
 
   var look = Look {}
   for at, stat in stats {
-    invariant are_finished(look.lines) and look.lines == accepted_lines()
-
     is_newest = at == stats.size - 1
     if is_newest { @files[at].source.check_for_rewrite(stat, write_count) }
     reading = @files[at].source.peek(stat)

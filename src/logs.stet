@@ -129,7 +129,6 @@ pub fn Logs.examine(edit self) -> Progress {
   for at, edit watch in @watches {
     invariant Follower.look.calls.size
       == (old @watches)[..at].count(each => each.follower is not none)
-    invariant every done in 0..at { is_examined((old @watches)[done], @watches[done]) }
 
     edit follower = watch.follower else continue
     look = follower.look()

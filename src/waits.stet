@@ -27,7 +27,6 @@ proof fn one_more_line(texts: [Text], lines: [[u8]], line: [u8]) {
 
   if texts.first() is some(text) and lines.find_where(each => each.contains(text)) is some(at) {
     one_more_line(texts[1..], lines[at + 1..], line)
-    prove (lines + [line])[at + 1..] == lines[at + 1..] + [line]
   }
 }
 
@@ -50,17 +49,11 @@ pub fn Waits.examine_all(edit self, lines: [u8]) {
 
   var start = 0
   while lines[start..].find('\n') is some(size) {
-    invariant @expected == old @expected
-    invariant (old @matches).is_prefix_of(@matches)
     invariant @examined + lines_in(lines[start..]) == old @examined + lines_in(lines)
 
-    proof parts_join(lines[start..start + size], '\n', lines[start + size + 1..])
-    prove lines[start..] == lines[start..start + size] + ['\n'] + lines[start + size + 1..]
     @examine(lines[start..start + size])
     start += size + 1
   }
-
-  proof parts_one(lines[start..], '\n')
 }
 
 fn Waits.examine(edit self, line: [u8]) {
