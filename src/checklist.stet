@@ -28,7 +28,7 @@ pub fn run(steps: [Step]) -> Bool {
 
   claim before Commands.start(_, _, _) { Runner.wait_for_line never returned :timed_out }
 
-  // Nor does one start after a failure or a signal, even one that came after the step's line.
+  // No command starts after a failure or a signal, even one that came after the step's line.
   claim before Commands.start(_, _, _) { is_unhindered() }
 
   // A step only begins once the one before it has passed. It begins once, and as it was written.
@@ -55,6 +55,7 @@ pub fn run(steps: [Step]) -> Bool {
     every index in 0..steps.size { Runner.wait_for_line(index: index) returned :matched(_, _) }
   }
 
+  // Nor is it reported after a failure or a signal.
   claim if succeeds and result { is_unhindered() }
 
   // Failure is only reported if a step was tried, and didn't pass.

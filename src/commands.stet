@@ -42,6 +42,9 @@ pub fn Commands.start(edit self, index: Size, line: Str) {
   }
 
   claim succeeds == (exec.start_detached returned :started(_))
+  claim every exec.start_detached(_, _) returned outcome {
+    outcome is not :started(child) or @started == old @started + [Started { index, child }]
+  }
 
   // Its output goes straight to our standard error, since standard output is kept for the results
   // and a pipe would break when we exit.
@@ -57,6 +60,10 @@ pub fn Commands.start(edit self, index: Size, line: Str) {
 
 // Returns none if the step's command hasn't been started.
 pub fn Commands.status(self, index: Size) -> Status? {
+  claim (result is none) == every command in @started { command.index != index }
+  claim result is none
+    or any command in @started { command.index == index and result == command.status }
+
   @started.first_where(command => command.index == index)?.status
 }
 
@@ -102,6 +109,10 @@ pub fn Commands.log_still_running(self) {
 }
 
 fn Started.note_end(edit self, end: exec.StopResult) {
+  // Any other end is a failure.
+  claim (@status is :running | :exited(0)) == (end is :exited(0))
+  claim @status is not :running
+
   @status = match end {
     :exited(code) => :exited(code)
     :killed(signal) => :killed(signal)
