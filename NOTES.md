@@ -16,7 +16,7 @@
 README.md ("Rotation") lists the cases in which Linux leaves no way to keep rules 1, 2 and 6.
 
 ## Other rules
-- A line that's half written when the watch begins counts, whole, once it's finished.
+- A line that's half written when the watch begins counts, whole, once it's finished. If its start was truncated away before the log was first watched, only the rest is seen.
 - Half a line is never joined to the start of another file. After a truncation it's dropped, unless the log was copied first, in which case the writer is taken to be carrying on.
 - A different file that takes the log's name is all new, whatever it holds. That includes the new target of a symbolic link, and the result of `sed -i`.
 - A `fresh` step only skips lines. It still follows the files that were rotated during earlier steps.

@@ -54,10 +54,31 @@ A value is the rest of its line, without the spaces around it. Blank lines, and 
 Changes are read as soon as they're reported, but Linux doesn't make a writer wait for a reader, or say that a change was a truncation. So these cases are out of reach:
 - A line is missed if it's destroyed before it can be read, by a truncation with no usable copy, or because a new log is removed or leaves the folder before it's opened. The second is logged as a warning.
 - If a log is truncated and refilled with the same bytes *and more* before it's next read, only the extra lines are seen. The same bytes alone, as from a second `echo ready > node.log`, are seen as new. `touch -m` looks just like that, and so makes the log be read again. A plain `touch` doesn't.
+- A line counts again if an old file's bytes come back in a way that looks like new ones. That happens if a copy of the log is given the log's name. It also happens if the log is copied over a file that was rotated by a rename during this run, and that file was empty, or all that it held is also how the log starts.
 
 ## What's proved
-- A step's command starts only after the previous step's wait has matched, and none starts once a wait has timed out. No command starts twice, and success is reported only if every wait matched.
-- Splitting the bytes that were read into lines loses and repeats nothing, and holds back a line until its newline.
-- A log's waits take turns. A line that's examined ends the current one exactly when it contains that wait's text, and never ends two.
+**Commands** (src/checklist.stet, src/commands.stet and src/main.stet)
+- A step's command starts only after the previous step's wait has matched at that step's own line. If it's the first on its log, or `fresh`, the watch begins before it. No command starts twice or in place of another, and nothing else starts a program.
+- None starts once a wait has timed out, or once a signal or the failure of a step's command has been noticed during that step, even after its line. Both are checked again after the line has matched, and a signal once more just before the next command.
+- The exit code is 0 only if every wait matched and no such failure or signal was noticed. A step that passed never has its command stopped.
 
-The rest is only tested. That includes reading each byte once through rotations, passing every finished line to the waits, giving each step its own log and text, the timing of timeouts, the runbook's format, and signals. src/exactly_once.tests compares what's read with what was written, under generated rotations. The scripts in test/ use real files, processes and signals.
+These say what never happens. That a step does pass when its line comes is only tested. So is noticing an exit or a signal, and how long each wait lasts.
+
+**Which line ends a wait** (src/groups.stet, src/logs.stet and src/waits.stet)
+- The steps on one log take turns in the runbook's order, and a `fresh` one starts the turns again. Each ends at the first line after the previous one's that contains its text, out of the lines that were read for them. So no line that's read once ends two waits.
+- Every line that's read from a log is examined once, in order, and only for that log's steps. A step that carries on skips nothing, and a log isn't closed while a step still needs it.
+
+Deciding whether two paths name one log is only tested.
+
+**Reading** (src/lines.stet, src/cursor.stet and src/follower.stet)
+- Splitting the bytes that were read into lines loses and repeats nothing, apart from the zeros at the start of a file, and holds back a line until its newline. Every line that's finished is passed on, unless an error fails the step.
+- Finding the end of a file's last whole line is right, and so is reading the bytes that follow a position, if the file doesn't change during that call.
+
+Choosing which file to read, and from where, is only tested. That's all of the handling of rotation, truncation and renames, and the skipping of old lines at a log's first step or a `fresh` one. So "exactly once" is proved from the read onward, and tested up to there.
+
+## What's tested
+The runbook's format and the printed results are only tested too.
+- src/exactly_once.tests compares what's read with what was written, under generated rotations. The log may be missing, or have half a line, when the watch begins.
+- src/whole_checklist.tests runs generated checklists, with two rotating logs, `fresh` steps, timeouts and failures, and compares the results and the commands with a model's.
+- src/main.tests tries the edges of the time limits, and a signal in each part of a step.
+- The scripts in test/ use real files, processes and signals.
