@@ -38,6 +38,8 @@ pub fn run(steps: [Step]) -> Bool {
       and steps.get(index) == step
   }
 
+  claim never uses Logs.begin_step except [Runner.run_step]
+
   // No command runs twice, or in place of another.
   claim before Commands.start(_, index, line) {
     Commands.start(index: index) never called
@@ -117,6 +119,9 @@ spec fn went_smoothly(index: Size) -> Bool {
 fn Runner.run_step(edit self, index: Size, step: Step) -> Outcome {
   claim @logs.groups.steps == old @logs.groups.steps
   claim if result is :matched(line, _) { @has_passed(index, line) and went_smoothly(index) }
+
+  // Beginning another step's watch, or this one's again, would skip lines that are still needed.
+  claim before Logs.begin_step(_, begun) { begun == index and Logs.begin_step never called }
 
   logging.log(:info, "step started", [("name", "{step.name}")], [("step", index + 1)])
   @attempt_step(index, step) catch e {

@@ -160,6 +160,8 @@ spec fn is_kept(was: LogWatch, now: LogWatch, is_last_on_log: Bool) -> Bool {
 
 // Waits until it's worth calling `examine` again, or for `longest`.
 pub fn Logs.wait_for_change(edit self, longest: Duration) {
+  claim every at, watch in old @watches { is_kept(watch, @watches[at], is_last_on_log: false) }
+
   tasks.limit_waits(min(longest, poll_interval), () => {
     tasks.each(edit @watches, (_, edit watch) => {
       if edit watch.follower is some(follower) { follower.wait() } else { _ = tasks.sleep(forever) }

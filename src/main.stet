@@ -6,9 +6,11 @@ import io
 import sockets
 import ./checklist
 import ./commands
+import ./cursor
 import ./follower
 import ./logs
 import ./runbook
+import ./source
 import ./waits
 
 // So the claims of checklist.run cover every command.
@@ -22,6 +24,7 @@ claim never uses waits.Waits.examine_all except [logs.Logs.examine]
 
 // Nothing else skips lines.
 claim never uses follower.Follower.skip_to_end except [logs.Logs.begin_step]
+claim never uses cursor.Cursor.advance except [source.Source.accept]
 
 // Runs a checklist. Each step starts a command, and then waits for a line in a log.
 data Options {
