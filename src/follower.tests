@@ -442,3 +442,20 @@ test "skipping to the end also skips a rewrite with the same bytes" {
   follower.skip_to_end("log")
   expect follower.new_lines() == ""
 }
+
+// Over 4 KB of lines, of which the first would end a wait.
+fn long_log() -> Text { List.filled_by(1000, number => "ready {number}\n").join("") }
+
+test "a long log that's only truncated partway isn't read again" {
+  var follower = follow(long_log())
+  io.open_to_write("log").resize(each(4096, 5000, long_log().size - 1))
+  expect follower.new_lines() == ""
+  append("log", "a\n")
+  expect follower.new_lines() == "a\n"
+}
+
+test "nor is one whose last line is overwritten by a service that doesn't append" {
+  var follower = follow("{long_log()}marker\n")
+  io.open_to_write("log").write_at(long_log().size, "the service's line\n")
+  expect follower.new_lines() == "the service's line\n"
+}

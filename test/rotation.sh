@@ -83,3 +83,12 @@ for _ in 1 2 3; do printf 'step s\nrun echo ready > log\nwatch log\nexpect ready
 printf 'step s\nrun touch log\nwatch log\nexpect ready\ntimeout 300ms\n' >> steps
 if "$PROGRAM" steps > results 2> errors; then exit 1; fi
 test "$(grep -c '] ok: ' results)" = 3
+
+check changed-in-place 4 <<'END'
+tick >> log; seq 5000 >> log; sleep 0.3
+truncate -s 10000 log; sleep 1
+tick >> log; printf torn >> log; sleep 0.3
+truncate -s -4 log; tick >> log; sleep 0.3
+touch -m log; sleep 0.3
+tick >> log
+END
