@@ -459,3 +459,67 @@ test "nor is one whose last line is overwritten by a service that doesn't append
   io.open_to_write("log").write_at(long_log().size, "the service's line\n")
   expect follower.new_lines() == "the service's line\n"
 }
+
+type CutSize = Int where 1 <= it <= 6000
+type CutLines = Int where 1 <= it <= 100
+
+// What may happen to a long log without emptying it.
+type Edit =
+  | write_line
+  | write_half_line
+  | cut(CutSize)
+  | cut_lines_and_write(CutLines)  // The reader doesn't get a turn between the two.
+  | set_time                       // As by `touch -m`, which is reported as a write.
+  | back_up
+
+// The size of the log without its last `count` lines, or fewer if under 4 KB would be left.
+fn size_without_lines(count: Int) -> Int {
+  contents = io.read("log")
+  var size = contents.size
+  for _ in 0..count {
+    newline = contents[..size - 1].find_last('\n') else break
+    if newline < 4096 or newline < contents.size - 4000 { break }
+    size = newline + 1
+  }
+
+  size
+}
+
+test "however a long log is changed in place, just its new lines are read" (edits: List<Edit>) {
+  var follower = follow(long_log()), half_line = ""
+  for number, change in edits {
+    _ = tasks.sleep(1s)
+    file = io.open_to_write("log", durable: false)
+    size = match change {
+      :cut(bytes) => max(file.size() - bytes, 4096)
+      :cut_lines_and_write(count) => size_without_lines(count)
+      else => file.size()
+    }
+
+    if size < file.size() {
+      file.resize(size)
+      half_line = ""
+    }
+
+    var expected = ""
+    match change {
+      :write_line | :cut_lines_and_write(_) => {
+        file.add("<{number}>\n")
+        expected = "{half_line}<{number}>\n"
+        half_line = ""
+      }
+      :write_half_line => {
+        file.add("[{number}]")
+        half_line += "[{number}]"
+      }
+      :set_time => {
+        touch("log")
+        Watch.after(0s, :written, "log")
+      }
+      :back_up => append("./log.{number}", io.read_text("log"))
+      :cut(_) => {}
+    }
+
+    expect follower.new_lines() == expected
+  }
+}
