@@ -50,10 +50,13 @@ A value is the rest of its line, without the spaces around it. Blank lines, and 
 - **Renamed or removed.** The old file is still read, since the service may not have reopened its log yet. Each file that then takes the name is read from its start, even if it's been renamed again by then.
 - **Copied and truncated.** Unread lines are taken from the copy, if that's a new file in the same folder with a name like node.log.1, node.log-20270107, node.log.old or node.log.bak. A copy over an existing file is only used if it continues what was last read.
 - **Truncated.** The log is read again from its start.
+- **Cut partway,** as by `truncate -s 1M`. If its first 4 KB are unchanged, the log is taken not to have been emptied. Reading goes on from the cut, with a warning.
 
 Changes are read as soon as they're reported, but Linux doesn't make a writer wait for a reader, or say that a change was a truncation. So these cases are out of reach:
 - A line is missed if it's destroyed before it can be read, by a truncation with no usable copy, or because a new log is removed or leaves the folder before it's opened. The second is logged as a warning.
-- If a log is truncated and refilled with the same bytes *and more* before it's next read, only the extra lines are seen. The same bytes alone, as from a second `echo ready > node.log`, are seen as new. `touch -m` looks just like that, and so makes the log be read again. A plain `touch` doesn't.
+- If a log is truncated and refilled with the same bytes *and more* before it's next read, only the extra lines are seen. The same bytes alone, as from a second `echo ready > node.log`, are seen as new. In a log of 4 KB or more they aren't, and there's a warning instead.
+- A log is read again from its start, so its old lines count, if it's cut to under 4 KB, or its first 4 KB are changed in place. `touch -m` does that to a log of under 4 KB too. A plain `touch` doesn't.
+- If a log loses more than 4 KB in a partial cut, the lines that are added before it's next read may be missed.
 - A line counts again if an old file's bytes come back in a way that looks like new ones. That happens if a copy of the log is given the log's name. It also happens if the log is copied over a file that was rotated by a rename during this run, and that file was empty, or all that it held is also how the log starts.
 
 ## What's proved

@@ -5,8 +5,13 @@ import ./lines { LineBuffer, are_finished }
 pub const chunk_size = 1 << 20
 const tail_size = 4096
 
+// A file that still starts with this many of the same bytes is taken not to have been emptied. With
+// fewer, it may well be a restarted service that has written the same first lines.
+const head_size = 4096
+
 pub type Cursor {
   pub readonly offset: Size = 0,
+  head: List<u8> = [],  // The first bytes of the file, as far as `offset`.
   // The bytes just before `offset`. A size can't show that a file was truncated if it has grown
   // back since, so each read starts by reading these again.
   tail: List<u8> = [],
@@ -15,6 +20,7 @@ pub type Cursor {
   is_in_hole: Bool = true,
   lines: LineBuffer = LineBuffer.new(),
 }
+  claim @head.size == min(@offset, head_size)
   claim @tail.size <= @offset and @tail.is_empty() == (@offset == 0)
 
 // A file with these contents still has the last bytes that the cursor passed.
@@ -51,7 +57,9 @@ pub fn Cursor.after_last_line(file: io.File) -> Cursor {
     block = file.read_exact(start, end - start) else break
     if block.find_last('\n') is some(newline) {
       tail = copy block[..newline + 1].last_items(tail_size)
-      return Cursor { offset: start + newline + 1, tail, is_in_hole: false }
+      offset = start + newline + 1
+      head = file.read_exact(0, min(offset, head_size)) else break
+      return Cursor { offset, head, tail, is_in_hole: false }
     }
 
     end = start
@@ -79,6 +87,34 @@ pub fn Cursor.peek(self, file: io.File, size: Int) -> List<u8>? {
   copy try window.strip_prefix(@tail)
 }
 
+// Returns where to go on in a file of `size` bytes that was cut back or overwritten, which is where
+// it first differs from the tail. Returns none if the file may have been emptied.
+pub fn Cursor.after_cut(self, file: io.File, size: Int) -> Cursor? {
+  // It skips nothing that's unread, and goes back no further than the tail or the file's end.
+  claim if succeeds and result is some(next) {
+    min(size, @offset - @tail.size) <= next.offset <= @offset
+  }
+
+  // Every hole looks the same, so its zeros show nothing.
+  if size < head_size or @head.size < head_size or @head.has(0) { return none }
+  if file.read_exact(0, head_size) != @head { return none }
+
+  // If a read falls short, the file has just been cut again. Staying put leads to another try.
+  end = min(size, @offset)
+  start = min(end, @offset - @tail.size)
+  now = file.read_exact(start, end - start) else return self
+  kept = now.common_prefix(@tail)
+  if start + kept.size == @offset { return self }
+
+  // A new line may begin as the one that it replaced did, so it's read from its start.
+  var offset = start + kept.size
+  if offset < size and kept.find_last('\n') is some(newline) { offset = start + newline + 1 }
+
+  tail_start = max(offset - tail_size, 0)
+  tail = file.read_exact(tail_start, offset - tail_start) else return self
+  Cursor { offset, head: copy @head.first_items(offset), tail, is_in_hole: false }
+}
+
 // Moves past bytes that `peek` returned, and returns the lines that they finish.
 pub fn Cursor.advance(edit self, bytes: [u8]) -> List<u8> {
   claim every contents: List<u8> {
@@ -100,6 +136,7 @@ pub fn Cursor.advance(edit self, bytes: [u8]) -> List<u8> {
   claim are_finished(result)
 
   @offset += bytes.size
+  @head.extend(bytes.first_items(head_size - @head.size))
   @tail.extend(bytes.last_items(tail_size))
   @tail = copy @tail.last_items(tail_size)
   if not @is_in_hole { return @lines.add(bytes) }
@@ -116,6 +153,7 @@ pub fn Cursor.restart(edit self, keeps_unfinished_line: Bool) {
   claim @lines.unfinished == if keeps_unfinished_line { old @lines.unfinished } else { [] }
 
   @offset = 0
+  @head.clear()
   @tail.clear()
   @is_in_hole = true
   if not keeps_unfinished_line { @lines = LineBuffer.new() }

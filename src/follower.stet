@@ -126,7 +126,7 @@ fn Follower.read_files(edit self) -> Look {
     // A copy that has just been made may have lines that come before this reading.
     if is_newest and @arrivals.is_copy_pending() { return Look { ..look, progress: :behind } }
 
-    if reading is :truncated {
+    if reading is :truncated | :cut(_) {
       if @files[at].is_retired {
         // It's being reused, perhaps for a copy of lines that have been examined.
         @warn("a rotated file was truncated, so it's no longer followed")
@@ -134,7 +134,11 @@ fn Follower.read_files(edit self) -> Look {
         return Look { ..look, progress: :behind }
       }
 
-      logging.info("log was truncated", [("log", "{@path}")])
+      if reading is :truncated {
+        logging.info("log was truncated", [("log", "{@path}")])
+      } else {
+        @warn("log was changed without being emptied, so lines may have been missed")
+      }
     }
 
     edit file = @files[at]

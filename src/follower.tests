@@ -523,3 +523,55 @@ test "however a long log is changed in place, just its new lines are read" (edit
     expect follower.new_lines() == expected
   }
 }
+
+test "a long log that's cut far back and written at once repeats nothing, and has a warning" {
+  var follower = follow(long_log())
+  io.open_to_write("log").resize(4096)
+  append("log", "lost\n")
+  expect follower.new_lines() == ""
+  expect Log.lines.size == 1 and Log.lines[0].contains("lines may have been missed")
+}
+
+test "the lines that a cut took are read from its copy" {
+  var follower = follow(long_log())
+  append("log", "a\n")
+  append("log.1", io.read_text("log"))
+  io.open_to_write("log").resize(5000)
+  expect follower.new_lines() == "a\n"
+}
+
+test "a long log that's emptied is read from its start, if its first 4 KB differ at all" {
+  var follower = follow(long_log())
+  refill = "{long_log()[..each(0, 1, 4095)]}!\n{long_log()}"
+  truncate("log")
+  append("log", refill)
+  expect follower.new_lines() == refill
+}
+
+test "so is one that has a hole each time" {
+  var follower = follow("")
+  for size in [6000, 5000] {
+    truncate("log")
+    io.open_to_write("log").write_at(size, "a\n")
+    expect follower.new_lines() == "a\n"
+  }
+}
+
+test "a log that grew long while it was watched isn't read again after a cut" {
+  var follower = follow(each("", "old\n"))
+  append("log", long_log())
+  expect follower.new_lines() == long_log()
+  io.open_to_write("log").resize(5000)
+  expect follower.new_lines() == ""
+}
+
+test "a cut that comes just after the log's size was taken repeats nothing" {
+  append("log", long_log())
+  var source = Source.from_start(io.open("log"))
+  source.skip_to_end()
+  stat = source.stat()
+  io.open_to_write("log").resize(7000)
+  for each_stat in [stat, source.stat(), source.stat()] {
+    expect source.accept(source.peek(each_stat)).is_empty()
+  }
+}

@@ -36,6 +36,7 @@ pub type Reading =
   | appended(List<u8>)   // The file still has what was read, and then these bytes, if any.
   | recovered(List<u8>)  // The file has lost these bytes, and the first copy has them.
   | copy_used_up
+  | cut(Cursor)  // The file has changed without being emptied, and this is where to go on.
   | truncated
 
 pub fn Source.from_start(take file: io.File) -> Source {
@@ -96,13 +97,17 @@ pub fn Source.peek(self, stat: io.Stat) -> Reading {
     return :appended(bytes)
   }
 
-  first = @copies.first() else return :truncated
+  first = @copies.first() else return @cut_or_truncated(stat)
   if is_at_start and not first.is_ahead { return :copy_used_up }
   match @cursor.peek(first.file, first.file.size()) {
     some(bytes) => if bytes.is_empty() { :copy_used_up } else { :recovered(bytes) }
     // A copy that's ahead and doesn't fit was made after the truncation.
-    none => if first.is_ahead { :truncated } else { :copy_used_up }
+    none => if first.is_ahead { @cut_or_truncated(stat) } else { :copy_used_up }
   }
+}
+
+fn Source.cut_or_truncated(self, stat: io.Stat) -> Reading {
+  if @cursor.after_cut(@file, stat.size) is some(cursor) { :cut(cursor) } else { :truncated }
 }
 
 // Acts on what `peek` returned, and returns the lines that this finishes. Every copy that was made
@@ -128,6 +133,12 @@ pub fn Source.accept(edit self, reading: Reading) -> List<u8> {
     :copy_used_up => {
       _ = @copies.remove(0)
       @was_copied = true
+    }
+    :cut(cursor) => {
+      @cursor = cursor
+      @rest = none
+      @was_rewritten = false
+      @was_copied = false
     }
     :truncated => {
       @cursor.restart(keeps_unfinished_line: @was_copied)
