@@ -242,6 +242,17 @@ test "a log that's only touched isn't read again" {
   expect follower.new_lines() == ""
 }
 
+test "nor is one that's touched after a write that was reported late" {
+  var follower = follow("")
+  append("log", "up\n")
+  expect follower.new_lines() == "up\n"
+  Watch.after(0s, :written, "log")
+  expect follower.new_lines() == ""
+  _ = tasks.sleep(1s)
+  touch("log")
+  expect follower.new_lines() == ""
+}
+
 test "an append that's caught halfway isn't taken for a rewrite" {
   var follower = follow("up\n")
   _ = tasks.sleep(1s)
