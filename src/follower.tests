@@ -586,3 +586,34 @@ test "a cut that comes just after the log's size was taken repeats nothing" {
     expect source.accept(source.peek(each_stat)).is_empty()
   }
 }
+
+type ShortEdit = write_line | rewrite | touch | rename_and_back
+
+test "a short log is only read again when it's rewritten, however late its writes are reported" (
+  edits: List<(ShortEdit, Bool)>,
+) {
+  var follower = follow("old\n")
+  for number, (change, is_reported_late) in edits.first_items(500) {
+    _ = tasks.sleep(1s)
+    var expected = ""
+    match change {
+      :write_line => expected = "<{number}>\n"
+      :rewrite => {
+        expected = io.read_text("log")
+        truncate("log")
+      }
+      :touch => touch("log")
+      :rename_and_back => {
+        rename("log", "away")
+        rename("away", "log")
+      }
+    }
+
+    if not expected.is_empty() { append("log", expected) }
+    expect follower.new_lines() == expected
+    if is_reported_late and not expected.is_empty() {
+      Watch.after(0s, :written, "log")
+      expect follower.new_lines() == ""
+    }
+  }
+}
