@@ -20,7 +20,7 @@ pub type Source {
   was_rewritten: Bool = false,
 }
 
-// How things stood when the file was first found to have stopped growing.
+// The file's time when it stopped growing, and the writes reported while it still had that time.
 type Rest { modified: system.FileTime, write_count: Size }
 
 type LogCopy {
@@ -73,12 +73,15 @@ pub fn Source.check_for_rewrite(edit self, stat: io.Stat, write_count: Size) {
     return
   }
 
-  rest = @rest else {
-    @rest = Rest { modified: stat.modified, write_count }
+  // A write may be reported after it has been read. It mustn't be blamed for a later change of
+  // time.
+  rest = @rest else Rest { modified: stat.modified, write_count }
+  if stat.modified == rest.modified {
+    @rest = Rest { ..rest, write_count }
     return
   }
 
-  if @was_rewritten or write_count == rest.write_count or stat.modified == rest.modified { return }
+  if @was_rewritten or write_count == rest.write_count { return }
   _ = tasks.sleep(rewrite_confirmation)
   @was_rewritten = @file.size() == stat.size
 }
