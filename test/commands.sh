@@ -1,7 +1,7 @@
 #!/bin/sh
 # Runs the built program with real commands and signals.
 set -eu
-trap 'for file in *.pid; do kill "$(cat "$file")" 2> /dev/null || true; done' EXIT
+trap 'for file in *.pid; do kill -KILL "$(cat "$file")" 2> /dev/null || true; done' EXIT
 
 # step NAME COMMAND TEXT TIMEOUT
 step() { printf 'step %s\nrun %s\nwatch log\nexpect %s\ntimeout %s\n' "$@"; }
@@ -67,6 +67,22 @@ run 1 <<'END'
 [2/2] skipped: later
 END
 test ! -e later
+
+echo "A command that ignores SIGTERM is killed, though its shell ends at once."
+cat > stubborn <<'END'
+trap '' TERM
+echo $$ > stubborn.pid
+for _ in $(seq 300); do echo beat >> beats; sleep 0.1; done
+END
+step stubborn 'sh stubborn; true' never 1s > steps
+run 1 <<'END'
+[1/1] timed out: stubborn: no "never" in log after 1s
+END
+sleep 0.5
+rm beats
+sleep 0.5
+test ! -e beats
+rm stubborn.pid
 
 echo "A signal stops the current command, which may clean up, and spares the earlier ones."
 {
