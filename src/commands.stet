@@ -5,7 +5,7 @@ import exec
 import logging
 import system
 import tasks
-import unix
+import unix { ProcessControl }
 
 // How long a command has to clean up, between SIGTERM and SIGKILL.
 pub const stop_grace = 5s
@@ -83,6 +83,11 @@ pub fn Commands.stop(edit self, index: Size) {
     any command in old @started { command.index == index and command.child == child }
   }
 
+  // It doesn't return until the command's whole group has gone, or has been sent SIGKILL.
+  claim every command in old @started {
+    if command.index == index and command.status is :running { has_ended_group(command.child) }
+  }
+
   for edit command in @started {
     if command.index != index or command.status is not :running { continue }
 
@@ -92,6 +97,15 @@ pub fn Commands.stop(edit self, index: Size) {
     if end is :timed_out { end = signal_and_wait(command.child, :kill) }
     command.note_end(end)
   }
+}
+
+spec fn has_ended_group(child: exec.ChildId) -> Bool {
+  Exec.signal(child, :kill, true) called
+    or any Exec.pid(leader) returned group {
+      leader == child
+        and (ProcessControl.signal_group(group, _) returned :failed(:missing)
+          or ProcessControl.signal_group(group, :kill) called)
+    }
 }
 
 fn signal_and_wait(child: exec.ChildId, signal: unix.SignalKind) -> exec.StopResult {
