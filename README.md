@@ -44,7 +44,7 @@ A value is the rest of its line, without the spaces around it. Blank lines, and 
 
 **Which lines count.** A log is watched from just before the command of the first step that names it. A later step on that log carries on from the line after the previous match, even if that was written before the step began. Use `fresh` where a leftover line could be mistaken for a new one, as when you restart a service twice.
 
-**Commands.** A step also fails if its command fails before the line comes, or within a second after. Add `|| true` to leave it to the wait. A command that's still running after that second is left running, even when the checklist ends, so it may be the service itself. Only the command of a step that fails or is interrupted gets SIGTERM, and SIGKILL 5 s later.
+**Commands.** A step also fails if its command fails before the line comes, or within a second after. Add `|| true` to leave it to the wait. A command that's still running after that second is left running, even when the checklist ends, so it may be the service itself. Only the command of a step that fails or is interrupted is stopped, and only if its `sh` is still running. Its whole process group gets SIGTERM, and what's left of that gets SIGKILL 5 s later.
 
 ## Rotation
 - **Renamed or removed.** The old file is still read, since the service may not have reopened its log yet. Each file that then takes the name is read from its start, even if it's been renamed again by then.

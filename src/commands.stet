@@ -10,6 +10,8 @@ import unix { ProcessControl }
 // How long a command has to clean up, between SIGTERM and SIGKILL.
 pub const stop_grace = 5s
 
+const group_poll_interval = 20ms
+
 pub type Commands { started: List<Started> = [] }
 
 type Started { index: Size, child: exec.ChildId, status: Status = :running }
@@ -79,8 +81,14 @@ pub fn Commands.collect_exits(edit self) {
 // Ends the step's command and its process group, if it's still running. This works after Ctrl-C
 // too.
 pub fn Commands.stop(edit self, index: Size) {
-  claim before signal_and_wait(child, _) {
+  claim before Exec.signal(child, _, _) {
     any command in old @started { command.index == index and command.child == child }
+  }
+
+  claim before ProcessControl.signal_group(group, _) {
+    last Exec.pid(child) returned pid
+      and pid == group
+      and any command in old @started { command.index == index and command.child == child }
   }
 
   // It doesn't return until the command's whole group has gone, or has been sent SIGKILL.
@@ -93,8 +101,15 @@ pub fn Commands.stop(edit self, index: Size) {
 
     // `exec.stop` would kill the rest of the group as soon as the shell exits, which it does at
     // once, and so cut short their cleanup.
+    group = Exec.pid(command.child)
+    deadline = Clock.monotonic() + stop_grace
     var end = signal_and_wait(command.child, :term)
-    if end is :timed_out { end = signal_and_wait(command.child, :kill) }
+    if end is :timed_out {
+      end = signal_and_wait(command.child, :kill)
+    } else {
+      end_group(group, deadline)
+    }
+
     command.note_end(end)
   }
 }
@@ -112,6 +127,20 @@ fn signal_and_wait(child: exec.ChildId, signal: unix.SignalKind) -> exec.StopRes
   // If the signal can't be sent, the wait times out and that's reported.
   _ = Exec.signal(child, signal, group: true)
   tasks.uncanceled(stop_grace, () => exec.wait_for_end(child))
+}
+
+// Waits for the processes that have outlived their shell, and kills those left at `deadline`.
+fn end_group(group: Int, deadline: MonotonicTime) {
+  tasks.uncanceled(deadline - Clock.monotonic(), () => {
+    // SIGCONT shows whether there are any, and lets one that's paused act on its SIGTERM.
+    while ProcessControl.signal_group(group, :cont) is not :failed(:missing) {
+      if tasks.sleep(group_poll_interval) is :woke { continue }
+
+      _ = ProcessControl.signal_group(group, :kill)
+      logging.log(:warn, "command's processes outlasted SIGTERM", numbers: [("group", group)])
+      return
+    }
+  })
 }
 
 pub fn Commands.log_still_running(self) {

@@ -4,6 +4,7 @@
 import cli
 import io
 import sockets
+import unix { ProcessControl }
 import ./checklist
 import ./commands
 import ./cursor
@@ -17,6 +18,7 @@ import ./waits
 claim never uses programs except [checklist.run]
 claim never uses Exec.spawn except [commands.Commands.start]
 claim never uses Exec.signal except [commands.Commands.stop]
+claim never uses ProcessControl except [commands.Commands.stop]
 
 // So those of Logs.examine cover every line that's read, and every line that's examined.
 claim never uses follower.Follower.look except [logs.Logs.examine]

@@ -1,17 +1,19 @@
 // These tests run the real main with a fake disk, fake commands and simulated time.
 import clock { FakeRandom }
-import exec { FakeExec, FakeStreams, Script, Scripts }
+import exec { FakeChildren, FakeExec, FakeStreams, Script, Scripts }
 import sim
 import sockets { FakeSignals }
 import system { Disks, FakeDisk, FakeEnv, FakeLog, FakeStdout }
 import tasks
-import unix { FakeWatch, SignalKind }
+import unix { Children, FakeProcess, FakeWatch, Process, SignalKind }
 import ./service { append, rename }
 
 with Env = FakeEnv { vars: Map(), arguments: ["steps"] },
   Fs, Disk, Disks, FileInfo, FileControl = FakeDisk.new(),
   Watch = FakeWatch.new(),
   Exec, Scripts = FakeExec.new(),
+  Children = FakeChildren.new(),
+  Process, ProcessControl = FakeProcess.new(),
   Net = FakeStreams.new(),
   Signals = FakeSignals.new(),
   Random = FakeRandom.new(),
