@@ -426,6 +426,16 @@ test "a link in another folder is followed through quick rotations" {
   expect follower.new_lines() == "1\n2\n"
 }
 
+test "a link to another folder that's made during a wait is followed at once" {
+  for folder in ["links", "real"] { io.make_folders("./{folder}") }
+  var follower = follow_path("links/log")
+  append("real/a", "a\n")
+  file_details.make_symlink(system.any_path(each("../real/a", "/here/real/a")), "links/log")
+  follower.wait()
+  expect follower.new_lines() == "a\n"
+  expect Log.lines.is_empty()
+}
+
 test "skipping to the end drops the copies that were being read" {
   var follower = follow("")
   for number in 1..=2 {
