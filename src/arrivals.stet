@@ -182,8 +182,10 @@ fn Lead.move_to(edit self, take place: Place, log_name: Str) {
 
 fn Lead.try_to_open(edit self, folder: FolderWatch) {
   @attempt = match @place {
-    :named(name) => (Attempt.opened(file_details.open_regular_file(folder.path_of(name)))) catch e {
-      :failed(e.reason)
+    :named(name) => {
+      // The log may be a link to anywhere, but a copy has to be in the folder.
+      path = if @role is :log { folder.path_of(name).any_links() } else { folder.path_of(name) }
+      (Attempt.opened(file_details.open_regular_file(path))) catch e { :failed(e.reason) }
     }
     :moving(_) | :gone => :failed(:missing)
   }
