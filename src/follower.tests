@@ -627,3 +627,13 @@ test "a short log is only read again when it's rewritten, however late its write
     }
   }
 }
+
+test "a line behind a long hole is found in the copy" {
+  var follower = follow("")
+  hole = 2 * chunk_size
+  io.open_to_write("log").write_at(hole, "a\n")
+  if each(false, true) { expect follower.look().lines.is_empty() }
+  copy_and_truncate("log", "log.1")
+  io.open_to_write("log").write_at(hole + 2, "b\n")
+  expect follower.new_lines() == "a\nb\n"
+}

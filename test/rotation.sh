@@ -54,6 +54,15 @@ tick; cp log log.2; : > log
 tick
 END
 
+check writer-that-keeps-a-large-offset 3 <<'END'
+exec > log
+seq 500000; tick; sleep 0.3
+stall
+cp log log.1; : > log
+tick; cp log log.2; : > log
+tick
+END
+
 check large 3 <<'END'
 yes 'an ordinary line of a busy log' | head -n 5000000 >> log
 tick >> log
