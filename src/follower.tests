@@ -637,3 +637,44 @@ test "a line behind a long hole is found in the copy" {
   io.open_to_write("log").write_at(hole + 2, "b\n")
   expect follower.new_lines() == "a\nb\n"
 }
+
+// What a service that doesn't append, its rotation and the reader each do in one go.
+type Move = write_line | copy_some | rotate | back_up | look
+type Moves = List<Move> where it.size <= 16
+
+// A service that keeps its offset, so that each truncation leaves a longer hole.
+data HoleWriter { offset: Size, written: Text = "", copy_count: Size = 0 }
+
+fn HoleWriter.play(edit self, move: Move, edit follower: Follower, edit seen: List<u8>) {
+  match move {
+    :write_line => {
+      line = "<{@offset}>\n"
+      io.open_to_write("log", durable: false).write_at(@offset, line)
+      @offset += line.size
+      @written += line
+    }
+    :copy_some | :rotate | :back_up => {
+      // A copy that's begun on an empty log can't be told from another service's new log.
+      contents = io.read("log")
+      if move is :copy_some and contents.is_empty() { return }
+
+      file = io.open_to_write("./log.{@copy_count}", durable: false)
+      end = if move is :copy_some { (file.size() + contents.size) / 2 } else { contents.size }
+      file.add(contents[file.size()..end])
+      if move is not :copy_some { @copy_count += 1 }
+      if move is :rotate { truncate("log") }
+    }
+    :look => seen.extend(follower.look().lines)
+  }
+}
+
+test "each line of a service that keeps its offset is read once, however long the hole" (
+  moves: Moves,
+  is_long: Bool,
+) {
+  set_time_limit(120s)
+  var follower = follow(""), seen = List<u8>()
+  var writer = HoleWriter { offset: if is_long { chunk_size + 10 } else { 100 } }
+  for move in moves { writer.play(move, edit follower, edit seen) }
+  expect seen.utf8_lossy() + follower.new_lines() == writer.written
+}
