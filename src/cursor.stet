@@ -17,7 +17,7 @@ pub type Cursor {
   tail: List<u8> = [],
   // A writer that doesn't append keeps its offset after a truncation, which leaves a hole of zeros
   // at the start of the file. This is true until the first other byte.
-  is_in_hole: Bool = true,
+  pub readonly is_in_hole: Bool = true,
   lines: LineBuffer = LineBuffer.new(),
 }
   claim @head.size == min(@offset, head_size)

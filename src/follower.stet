@@ -16,7 +16,7 @@ pub type Follower {
   arrivals: Arrivals,
   files: List<LogFile> = [],  // In the order that they had the log's name.
   look_count: Size = 0,
-  writes_read: Size = 0,  // The arrivals' `write_count` when the newest file was last read.
+  writes_read: Size = 0,  // The arrivals' `write_count` when the newest file was last caught up.
 }
 
 type LogFile {
@@ -146,7 +146,7 @@ fn Follower.read_files(edit self) -> Look {
     :appended(bytes) = reading else return Look { ..look, progress: :behind }
 
     file.is_retired = not is_newest
-    if is_newest { @writes_read = write_count }
+    if is_newest and file.source.has_read_all(stat) { @writes_read = write_count }
     if not bytes.is_empty() {
       file.last_active_look = @look_count
       look.progress = :caught_up

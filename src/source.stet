@@ -92,21 +92,32 @@ pub fn Source.forget_rest(edit self) { @rest = none }
 
 // Reads no further than the size in `stat`.
 pub fn Source.peek(self, stat: io.Stat) -> Reading {
-  // At the start of the file there's nothing to compare, so a truncation wouldn't show.
-  is_at_start = @cursor.offset == 0
-  may_be_missing_lines =
-    @was_rewritten or is_at_start and @copies.any(each => each.is_ahead and each.file.size() > 0)
-  if not may_be_missing_lines and @cursor.peek(@file, stat.size) is some(bytes) {
+  // The copies are looked at second, since the file may be copied and truncated just as it's read.
+  if not @was_rewritten
+      and @cursor.peek(@file, stat.size) is some(bytes)
+      and not @must_read_copy() {
     return :appended(bytes)
   }
 
   first = @copies.first() else return @cut_or_truncated(stat)
-  if is_at_start and not first.is_ahead { return :copy_used_up }
+  if @cursor.offset == 0 and not first.is_ahead { return :copy_used_up }
   match @cursor.peek(first.file, first.file.size()) {
     some(bytes) => if bytes.is_empty() { :copy_used_up } else { :recovered(bytes) }
     // A copy that's ahead and doesn't fit was made after the truncation.
     none => if first.is_ahead { @cut_or_truncated(stat) } else { :copy_used_up }
   }
+}
+
+// At the start of the file, or among the zeros of a hole, there's nothing to compare, so a
+// truncation wouldn't show.
+fn Source.must_read_copy(self) -> Bool {
+  @cursor.is_in_hole and @copies.any(each => each.is_ahead and ends_in_text(each.file))
+}
+
+// A copy that's being made may only have got as far as the hole.
+fn ends_in_text(file: io.File) -> Bool {
+  size = file.size()
+  size > 0 and file.read_exact(size - 1, 1) is some([last]) and last != 0
 }
 
 fn Source.cut_or_truncated(self, stat: io.Stat) -> Reading {
@@ -127,10 +138,17 @@ pub fn Source.accept(edit self, reading: Reading) -> List<u8> {
 
   match reading {
     :appended(bytes) => {
-      // The file is whole, so the copies are all of what it has now, and the latest has the most.
-      if @copies.pop() is some(latest) { @copies = [LogCopy { ..latest, is_ahead: false }] }
+      lines = @cursor.advance(bytes)
       @was_copied = false
-      return @cursor.advance(bytes)
+
+      // The file is whole, so the copies are all of what it has now, and the latest has the most.
+      // But more zeros don't show that.
+      is_whole = bytes.is_empty() or not @cursor.is_in_hole
+      if is_whole and @copies.pop() is some(latest) {
+        @copies = [LogCopy { ..latest, is_ahead: false }]
+      }
+
+      return lines
     }
     :recovered(bytes) => return @cursor.advance(bytes)
     :copy_used_up => {
