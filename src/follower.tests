@@ -517,16 +517,17 @@ test "however a long log is changed in place, just its new lines are read" (edit
       else => file.size()
     }
 
-    if size < file.size() {
-      file.resize(size)
-      half_line = ""
-    }
+    removed = io.read_text("log").last_bytes(file.size() - size)
+    if not removed.is_empty() { file.resize(size) }
 
     var expected = ""
     match change {
       :write_line | :cut_lines_and_write(_) => {
-        file.add("<{number}>\n")
-        expected = "{half_line}<{number}>\n"
+        line = "<{number}>\n"
+        file.add(line)
+
+        // A cut whose bytes are put straight back leaves the same file as an append does.
+        expected = if line.strip_prefix(removed) is some(rest) { half_line + rest } else { line }
         half_line = ""
       }
       :write_half_line => {
@@ -538,7 +539,7 @@ test "however a long log is changed in place, just its new lines are read" (edit
         Watch.after(0s, :written, "log")
       }
       :back_up => append("./log.{number}", io.read_text("log"))
-      :cut(_) => {}
+      :cut(_) => if not removed.is_empty() { half_line = "" }
     }
 
     expect follower.new_lines() == expected
