@@ -121,6 +121,24 @@ test "quiet rotated files are closed, and one that's in use isn't" {
   expect Fs.open_count() == max_open_files
 }
 
+test "nor is that of a quiet service that never reopens its log" {
+  var follower = follow(each("", "old\n"))
+  written_after = each(none, 0, 3)
+  for number in 0..max_open_files + 10 {
+    if written_after == number {
+      append("log", "a\n")
+      expect follower.new_lines() == "a\n"
+    }
+
+    rename("log", "./log.{number}")
+    append("log", "")
+    expect follower.new_lines() == ""
+  }
+
+  append("./log.{written_after else 0}", "b\n")
+  expect follower.new_lines() == "b\n"
+}
+
 test "a log that came and went between two looks is found under its latest name" {
   var follower = follow("old\n")
   for line in ["a\n", "b\n", "c\n"] {
