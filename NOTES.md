@@ -23,7 +23,7 @@ README.md ("Rotation") lists the cases in which Linux leaves no way to keep rule
 - A `fresh` step only skips lines. It still follows the files that were rotated during earlier steps.
 - A symbolic link is checked every 20 ms, so a target that it has for less time may be missed. So may a log that's rotated within that time in a folder that's new, or can't be watched.
 - Steps share a position if their paths are the same apart from `.`, doubled slashes and the working folder. Two links to one file are two logs.
-- Up to 128 files stay open for each log, and then the rotated file that has been quiet longest is closed. A rotated file that's truncated after a new log has appeared is no longer followed.
+- Up to 128 files stay open for each log, and then the rotated file that has been quiet longest is closed, but never the one that was last written. A rotated file that's truncated after a new log has appeared is no longer followed.
 - A log that exists but can't be read, or isn't a regular file, fails its first step before the command starts. One that turns up unreadable later is tried again until the timeout, with a warning.
 - If there's a backlog when the time is up, reading goes on for up to a second more, and a line that's found then counts.
 - A result shows at most 200 bytes of the matched line, with control characters replaced. A line may be any length, and is held in memory until its newline.

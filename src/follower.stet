@@ -22,6 +22,7 @@ pub type Follower {
 type LogFile {
   source: Source,
   last_active_look: Size,
+  last_written_look: Size = 0,
   is_retired: Bool = false,  // It has been read since a newer file took the log's name.
 }
 
@@ -149,6 +150,7 @@ fn Follower.read_files(edit self) -> Look {
     if is_newest and file.source.has_read_all(stat) { @writes_read = write_count }
     if not bytes.is_empty() {
       file.last_active_look = @look_count
+      file.last_written_look = @look_count
       look.progress = :caught_up
     }
 
@@ -164,7 +166,10 @@ fn Follower.read_files(edit self) -> Look {
 
 fn Follower.close_quiet_files(edit self) {
   while @files.size > max_open_files {
-    quietest = @files[..@files.size - 1].find_min_by(file => file.last_active_look)
+    // A service that never reopens its log has the file that was last written, or else the first.
+    in_use = @files.find_min_by(file => -file.last_written_look)
+    spare = List.filled_by(@files.size - 1, at => at).filter(at => at != in_use)
+    quietest = spare.min_by(at => @files[at].last_active_look)
     _ = @files.remove(quietest else panic("there are rotated files"))
   }
 }
