@@ -52,20 +52,30 @@ A value is the rest of its line, without the spaces around it. Blank lines, and 
 - **Truncated.** The log is read again from its start.
 - **Cut partway,** as by `truncate -s 1M`. If its first 4 KB are unchanged, the log is taken not to have been emptied. Reading goes on from the cut, with a warning.
 
-Changes are read as soon as they're reported, but Linux doesn't make a writer wait for a reader, or say that a change was a truncation. So these cases are out of reach:
-- A line is missed if it's destroyed before it can be read, by a truncation with no usable copy, or because a new log is removed or leaves the folder before it's opened. The second is logged as a warning.
-- If a log is truncated and refilled with the same bytes *and more* before it's next read, only the extra lines are seen. The same bytes alone, as from a second `echo ready > node.log`, are seen as new. In a log of 4 KB or more they aren't, and there's a warning instead.
-- A log is read again from its start, so its old lines count, if it's cut to under 4 KB, or its first 4 KB are changed in place. `touch -m` does that to a log of under 4 KB too. A plain `touch` doesn't.
-- If a log loses more than 4 KB in a partial cut, the lines that are added before it's next read may be missed.
-- A line counts again if an old file's bytes come back in a way that looks like new ones. That happens if a copy of the log is given the log's name. It also happens if the log is copied over a file that was rotated by a rename during this run, and that file was empty, or all that it held is also how the log starts.
+Changes are read as soon as they're reported, but Linux doesn't make a writer wait for a reader, or say that a change was a truncation or a copy. So some cases can't be told from others.
+
+**A line can be missed,** and its step then times out:
+- If it's destroyed before it can be read, by a truncation with no usable copy, or because a new log is removed or leaves the folder before it's opened. The second is logged as a warning. While nothing has been read from a log, a copy is only usable if it was created after the line was written.
+- If a log is truncated and refilled with the same bytes *and more*, within about 20 ms or before it's next read. Only the extra lines are seen. The same bytes alone, as from a second `echo ready > node.log`, are seen as new.
+- If a log is refilled with the same first 4 KB before it's seen to be empty, or loses over 4 KB in a partial cut and is written before it's next read. Both are logged as a warning.
+- If it's written to a rotated file that's been quiet for 128 rotations, other than the one that was last written.
+
+**An old line can count,** and so end a wait wrongly:
+- If a copy of the log is given the log's name, as by `sed -i`.
+- If the log is copied over a file that was rotated by a rename during this run. That file has to have been empty, or hold just what the log starts with, or not have been read since the rename.
+- If the log is cut to under 4 KB, or is under 4 KB and gets a `touch -m`, or bytes that were already read are overwritten. A plain `touch` is harmless.
+- If an unrelated file with a copy's name is created just as an empty log is first written, or just as a log is truncated. So don't give two services the logs `node` and `node-2`.
+
+Have services append to their logs, with `>>` and not `>`. One that doesn't leaves a hole of zeros after each truncation, and that takes a second or two per GB to read past.
 
 ## What's proved
 **Commands** (src/checklist.stet, src/commands.stet and src/main.stet)
 - A step's command starts only after the previous step's wait has matched at that step's own line. If it's the first on its log, or `fresh`, the watch begins before it. No command starts twice or in place of another, and nothing else starts a program.
 - None starts once a wait has timed out, or once a signal or the failure of a step's command has been noticed during that step, even after its line. Both are checked again after the line has matched, and a signal once more just before the next command.
-- The exit code is 0 only if every wait matched and no such failure or signal was noticed. A step that passed never has its command stopped.
+- The exit code is 0 only if every wait matched and no such failure or signal was noticed.
+- A step that passed never has its command stopped. Stopping a command doesn't finish until its whole process group has gone, or has been sent SIGKILL.
 
-These say what never happens. That a step does pass when its line comes is only tested. So is noticing an exit or a signal, and how long each wait lasts.
+These say what never happens. That a step does pass when its line comes is only tested. So is noticing an exit or a signal, that a failed step's command does get stopped, and how long each wait lasts.
 
 **Which line ends a wait** (src/groups.stet, src/logs.stet and src/waits.stet)
 - The steps on one log take turns in the runbook's order, and a `fresh` one starts the turns again. Each ends at the first line after the previous one's that contains its text, out of the lines that were read for them. So no line that's read once ends two waits.
@@ -82,6 +92,7 @@ Choosing which file to read, and from where, is only tested. That's all of the h
 ## What's tested
 The runbook's format and the printed results are only tested too.
 - src/exactly_once.tests compares what's read with what was written, under generated rotations. The log may be missing, or have half a line, when the watch begins.
+- src/follower.tests does the same for logs that are cut partway, touched, or written by a service that doesn't append.
 - src/whole_checklist.tests runs generated checklists, with two rotating logs, `fresh` steps, timeouts and failures, and compares the results and the commands with a model's.
 - src/main.tests tries the edges of the time limits, and a signal in each part of a step.
 - The scripts in test/ use real files, processes and signals.
