@@ -99,10 +99,11 @@ pub fn Commands.stop(edit self, index: Size) {
   for edit command in @started {
     if command.index != index or command.status is not :running { continue }
 
-    // `exec.stop` would kill the rest of the group as soon as the shell exits, which it does at
-    // once, and so cut short their cleanup.
     group = Exec.pid(command.child)
     deadline = Clock.monotonic() + stop_grace
+
+    // `exec.stop` would kill the rest of the group as soon as the shell exits, which it does at
+    // once, and so cut short their cleanup.
     var end = signal_and_wait(command.child, :term)
     if end is :timed_out {
       end = signal_and_wait(command.child, :kill)

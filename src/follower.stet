@@ -168,8 +168,8 @@ fn Follower.close_quiet_files(edit self) {
   while @files.size > max_open_files {
     // A service that never reopens its log has the file that was last written, or else the first.
     in_use = @files.find_min_by(file => -file.last_written_look)
-    spare = List.filled_by(@files.size - 1, at => at).filter(at => at != in_use)
-    quietest = spare.min_by(at => @files[at].last_active_look)
+    closable = List.filled_by(@files.size - 1, at => at).filter(at => at != in_use)
+    quietest = closable.min_by(at => @files[at].last_active_look)
     _ = @files.remove(quietest else panic("there are rotated files"))
   }
 }

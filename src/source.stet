@@ -73,8 +73,7 @@ pub fn Source.check_for_rewrite(edit self, stat: io.Stat, write_count: Size) {
     return
   }
 
-  // A write may be reported after it has been read. It mustn't be blamed for a later change of
-  // time.
+  // A write that's reported after it has been read mustn't be blamed for a later change of time.
   rest = @rest else Rest { modified: stat.modified, write_count }
   if stat.modified == rest.modified {
     @rest = Rest { ..rest, write_count }
