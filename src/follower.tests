@@ -243,6 +243,13 @@ test "other files in the folder aren't taken for copies" {
   expect follower.new_lines() == "a\n"
 }
 
+test "nor is another service's log that's created just as an empty log is first written" {
+  var follower = follow("")
+  append("log", "starting\n")
+  append("./{each("log-2", "log_6380", "log-10.0.0.12")}", "ready\n")
+  expect follower.new_lines() == "starting\n"
+}
+
 test "a log that's rewritten with the same bytes is read again" {
   var follower = follow("up\n")
   for has_copy in [false, true, false] {

@@ -1,0 +1,47 @@
+#!/bin/sh
+# Runs the built program where a step could pass on a line that isn't its own.
+set -eu
+top=$PWD
+
+# Begins a case in an empty folder.
+begin() { echo "$1"; cd "$(mktemp -d -p "$top")"; }
+
+# step NAME COMMAND LOG TEXT [TIMEOUT]
+step() { printf 'step %s\nrun %s\nwatch %s\nexpect %s\ntimeout %s\n' "$1" "$2" "$3" "$4" "${5:-30s}"; }
+
+# Wraps a command so that the program can't read until it's over.
+stalled() { echo "kill -STOP \$PPID; $1; kill -CONT \$PPID"; }
+
+# run CODE: runs ./steps, and checks its exit code and that its results are those on standard input.
+run() {
+  code=0
+  "$PROGRAM" steps > results 2> errors < /dev/null || code=$?
+  sed 's/ ([0-9.]*s)/ (time)/' results > untimed
+  diff - untimed
+  test "$code" = "$1"
+}
+
+begin "Another service's log isn't taken for a copy."
+: > node
+others='echo ready >> node-2; echo ready >> node_6380; echo ready >> node-10.0.0.12'
+{
+  step Start "echo starting >> node; $others" node ready 500ms
+  step Serve 'echo serving >> node' node serving
+} > steps
+run 1 <<'END'
+[1/2] timed out: Start: no "ready" in node after 500ms
+[2/2] skipped: Serve
+END
+
+begin "A copy with a date or a number is."
+echo old > log
+{
+  step Dated "$(stalled 'echo one up >> log; cp log log.2027-01-07T14:00; : > log')" log 'one up'
+  step Monthly "$(stalled 'echo two up >> log; cp log log-202701; : > log')" log 'two up'
+  step Numbered "$(stalled 'echo three up >> log; cp log log.12; : > log')" log 'three up'
+} > steps
+run 0 <<'END'
+[1/3] ok: Dated (time): one up
+[2/3] ok: Monthly (time): two up
+[3/3] ok: Numbered (time): three up
+END
