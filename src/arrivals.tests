@@ -1,0 +1,108 @@
+// Which files a log's lines may come from, as seen through a follower.
+import sim
+import system { Disks, FakeDisk, FakeLog }
+import unix { FakeWatch }
+import ./follower { Follower }
+import ./service { append, copy_and_truncate, rename, truncate }
+
+with Fs, Disk, Disks, FileInfo, FileControl = FakeDisk.new(),
+  Watch = FakeWatch.new(),
+  Log = FakeLog.new()
+
+fn follow(log: Path) -> Follower {
+  sim.set_max_delay(0ms)
+  var follower = Follower.start(log)
+  expect new_lines(edit follower) == ""
+  follower
+}
+
+fn new_lines(edit follower: Follower) -> Text {
+  var lines = List<u8>()
+  loop {
+    look = follower.look()
+    lines.extend(look.lines)
+    if look.progress is :idle { return lines.utf8_lossy() }
+  }
+}
+
+table Mark   | text: Str {
+  dot        | "."
+  dash       | "-"
+  underscore | "_"
+}
+
+type Month = Int where 1 <= it <= 12
+
+// What a rotation puts after the log's name.
+type CopySuffix =
+  | old_copy
+  | backup
+  | numbered(Size)
+  | dated(Mark, separator: Mark?, month: Month, precision: Precision)
+
+type Precision = month | day | second
+
+fn CopySuffix.spelling(self) -> Text {
+  match self {
+    :old_copy => ".old"
+    :backup => ".bak"
+    :numbered(number) => ".{number}"
+    :dated(mark, separator, month, precision) => {
+      gap = separator?.text else ""
+      rest = match precision {
+        :month => ""
+        :day => "{gap}07"
+        :second => "{gap}07T14:00:59Z"
+      }
+
+      "{mark.text}2027{gap}{month.zero_pad(2)}{rest}"
+    }
+  }
+}
+
+// What sets a neighbor's name apart from the log's.
+type OtherSuffix =
+  | instance(u16, has_dash: Bool)
+  | unmarked(Size)
+  | version(Mark, u8, u8)
+  | address(Mark, u8, u16)
+  | compressed(CopySuffix)
+
+fn OtherSuffix.spelling(self) -> Text {
+  match self {
+    :instance(number, has_dash) => "{if has_dash { "-" } else { "_" }}{number}"
+    :unmarked(number) => "{number}"
+    :version(mark, major, minor) => "{mark.text}{major}.{minor}"
+    :address(mark, host, port_number) => "{mark.text}10.0.0.{host}:{port_number}"
+    :compressed(suffix) => "{suffix.spelling()}.gz"
+  }
+}
+
+test "unread lines are taken from a copy, whichever of a copy's names it has" (suffix: CopySuffix) {
+  append("node", each("", "old\n"))
+  var follower = follow("node")
+  append("node", "ready\n")
+  copy_and_truncate("node", "./node{suffix.spelling()}")
+  expect new_lines(edit follower) == "ready\n"
+}
+
+test "a file with any other name isn't read, even if it starts as the log does" (
+  suffix: OtherSuffix,
+) {
+  start = each("", "old\n")
+  append("node", start)
+  var follower = follow("node")
+  append("node", "starting\n")
+  append("./node{suffix.spelling()}", "{start}ready\n")
+  is_truncated = each(false, true)
+  if is_truncated { truncate("node") }
+  expect new_lines(edit follower) == if is_truncated { "" } else { "starting\n" }
+}
+
+test "a log that's renamed is followed under any name" (suffix: OtherSuffix) {
+  var follower = follow("node")
+  append("node", "starting\n")
+  rename("node", "./node{suffix.spelling()}")
+  append("./node{suffix.spelling()}", "ready\n")
+  expect new_lines(edit follower) == "starting\nready\n"
+}
