@@ -47,8 +47,11 @@ A value is the rest of its line, without the spaces around it. Blank lines, and 
 **Commands.** A step also fails if its command fails before the line comes, or within a second after. Add `|| true` to leave it to the wait. A command that's still running after that second is left running, even when the checklist ends, so it may be the service itself. Only the command of a step that fails or is interrupted is stopped, and only if its `sh` is still running. Its whole process group gets SIGTERM, and what's left of that gets SIGKILL 5 s later.
 
 ## Rotation
-- **Renamed or removed.** The old file is still read, since the service may not have reopened its log yet. Each file that then takes the name is read from its start, even if it's been renamed again by then.
-- **Copied and truncated.** Unread lines are taken from the copy, if that's a new file in the same folder with a name like node.log.1, node.log-20270107, node.log.old or node.log.bak. A copy over an existing file is only used if it continues what was last read.
+- **Renamed or removed.** The old file is still read, under any name, since the service may not have reopened its log yet. Each file that then takes the name is read from its start, even if it's been renamed again by then.
+- **Copied and truncated.** Unread lines are taken from the copy, if that's a new file in the same folder with a copy's name. A copy over an existing file is only used if it continues what was last read. A copy's name is the log's, followed by one of these:
+  - `.old` or `.bak`.
+  - A dot and then only digits, as in node.log.1.
+  - `.`, `-` or `_`, and then a date, as in node.log-20270107 or node.log.2027-01-07T14:00. A date begins with six digits, or with four digits, one of those three marks and two more digits. The rest may have digits and `.-_:TZ`.
 - **Truncated.** The log is read again from its start.
 - **Cut partway,** as by `truncate -s 1M`. If its first 4 KB are unchanged, the log is taken not to have been emptied. Reading goes on from the cut, with a warning.
 
@@ -64,7 +67,7 @@ Changes are read as soon as they're reported, but Linux doesn't make a writer wa
 - If a copy of the log is given the log's name, as by `sed -i`.
 - If the log is copied over a file that was rotated by a rename during this run. That file has to have been empty, or hold just what the log starts with, or not have been read since the rename.
 - If the log is cut to under 4 KB, or is under 4 KB and gets a `touch -m`, or bytes that were already read are overwritten. A plain `touch` is harmless.
-- If an unrelated file with a copy's name is created just as an empty log is first written, or just as a log is truncated. So don't give two services the logs `node` and `node-2`.
+- If an unrelated file with a copy's name is created just as an empty log is first written, or just as a log is truncated. So `node.2` can be mistaken for a copy of `node`, though `node-2` can't.
 
 Have services append to their logs, with `>>` and not `>`. One that doesn't leaves a hole of zeros after each truncation, and that takes a second or two per GB to read past.
 
@@ -93,6 +96,7 @@ Choosing which file to read, and from where, is only tested. That's all of the h
 The runbook's format and the printed results are only tested too.
 - src/exactly_once.tests compares what's read with what was written, under generated rotations. The log may be missing, or have half a line, when the watch begins.
 - src/follower.tests does the same for logs that are cut partway, touched, or written by a service that doesn't append.
+- src/arrivals.tests tries generated names for a log's copies, and for the other files in its folder.
 - src/whole_checklist.tests runs generated checklists, with two rotating logs, `fresh` steps, timeouts and failures, and compares the results and the commands with a model's.
 - src/main.tests tries the edges of the time limits, and a signal in each part of a step.
 - The scripts in test/ use real files, processes and signals.

@@ -145,16 +145,28 @@ fn Arrivals.note(edit self, change: Change) {
   }
 }
 
+const digits = ascii_set("0123456789")
+const marks = ascii_set(".-_")
 const stamp_characters = ascii_set("0123456789.-_:TZ")
 
-// Accepts a.log.1, a.log-20270107 and a.log.old. Another service's log or a compressed file mustn't
-// pass for a copy, since its lines could end a wait.
+// Accepts a.log.1, a.log-20270107 and a.log.old. Another service's log, such as node-2 beside node,
+// or a compressed file mustn't pass for a copy, since its lines could end a wait.
 fn is_rotated_name(name: Str, log_name: Str) -> Bool {
   suffix = name.strip_prefix(log_name) else return false
-  match suffix.bytes {
-    ['.' | '-' | '_', '0'..='9', ..] => suffix.bytes.all(byte => stamp_characters.has(byte))
-    else => suffix == ".old" or suffix == ".bak"
-  }
+  if suffix == ".old" or suffix == ".bak" { return true }
+  if suffix.size < 2 or not marks.has(suffix[0]) { return false }
+
+  stamp = suffix.bytes[1..]
+  is_numbered = suffix[0] == '.' and stamp.all(byte => digits.has(byte))
+  is_numbered or is_date(stamp)
+}
+
+// A date begins with a year and a month, as in 202701 or 2027-01.
+fn is_date(stamp: [u8]) -> Bool {
+  month_start = if stamp.size > 4 and marks.has(stamp[4]) { 5 } else { 4 }
+  stamp.skip(0, digits) >= 4
+    and stamp.skip(month_start, digits) >= month_start + 2
+    and stamp.all(byte => stamp_characters.has(byte))
 }
 
 fn Arrivals.move_leads(edit self, from: Place, to: Place) {

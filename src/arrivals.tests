@@ -106,3 +106,13 @@ test "a log that's renamed is followed under any name" (suffix: OtherSuffix) {
   append("./node{suffix.spelling()}", "ready\n")
   expect new_lines(edit follower) == "starting\nready\n"
 }
+
+test "a name is a copy's only if it has all of a number, or the start of a date" {
+  for suffix in [".0", ".1234567", "-123456", "_1234_56", ".1234.567", "-123456.-_:TZ"] {
+    expect is_rotated_name("node{suffix}", "node")
+  }
+
+  short = ["", ".", "-", "-12345", "-1234-", "-1234-5", "-1234-5-6", "-123-45", "-123.456"]
+  misspelled = [".1.2", ".1Z", "-12345-67", "-1234:56", "-1234--56", ":123456", "-123456a", "-old"]
+  for suffix in short[..] + misspelled { expect not is_rotated_name("node{suffix}", "node") }
+}
