@@ -45,3 +45,32 @@ run 0 <<'END'
 [2/3] ok: Monthly (time): two up
 [3/3] ok: Numbered (time): three up
 END
+
+# Three steps, of which the last two would both end at one "ready" if $1 led to node.log.
+restart_twice() {
+  step Stop 'echo stopped >> node.log' node.log stopped
+  step Start 'echo ready >> node.log' "$1" ready
+  step 'Start again' true node.log ready
+}
+
+begin "Two paths to a log that doesn't exist yet are refused."
+mkdir conf
+restart_twice conf/../node.log > steps
+run 2 < /dev/null
+grep -qF ' node.log and conf/../node.log ' errors
+test ! -e node.log
+
+begin "Two spellings of one path aren't, but a link is once it's there."
+: > node.log
+{
+  step Link 'ln -s node.log current.log; echo linked >> node.log' ./node.log linked
+  step Note 'echo noted >> node.log' node.log noted
+} > steps
+run 0 <<'END'
+[1/2] ok: Link (time): linked
+[2/2] ok: Note (time): noted
+END
+restart_twice current.log > steps
+run 2 < /dev/null
+grep -qF ' node.log and current.log ' errors
+if grep -q stopped node.log; then exit 1; fi
