@@ -6,9 +6,8 @@
 3. **What happens to a command that's still running at the end?** It may be the service itself, so it's left running. Only the command of the step that stopped the checklist is ended, and only if its `sh` is still running. So after `run restart &`, the restart carries on past a timeout. Should that be ended too?
 4. **Is 4 KB the right size for "the same log"?** A log that's cut partway or touched looks just like one that's emptied and given the same first lines. We take it for a cut if the first 4 KB are unchanged. So a shorter log is read again after a cut or `touch -m`, and an old "ready" can pass a step. And `cp same-report node.log` over a longer one is usually missed, with a warning. A smaller size means fewer wrong passes and more wrong timeouts.
 5. **Is a file that takes the log's name all new, even if it's a copy of the log?** We say so, since a restarted service may write just what it wrote before. But after `sed -i` on the log, or a link that's pointed at an older log, an old "ready" passes the step. So it can when the log is copied over an earlier rotated file. Skipping what matches the old log would stop most of that, and would miss a repeated "ready".
-6. **Are two paths to one file the same log?** Not if they differ by a link or `..`, since a link may be repointed. So if steps watch `log`, then a link to it, then `log` again, one line can end the last two waits. Should such a runbook be refused?
-7. **Does half a line carry on after the log is copied and truncated?** We take the writer to be carrying on. If it had died after writing "ready" with no newline, the next writer's "starting" makes "readystarting", which passes. Dropping the half would miss a line that a rotation split.
-8. **Is 128 open files for each log enough?** A service that reopens its log, and then writes nothing for that many rotations, is no longer followed, and there's no warning.
+6. **Does half a line carry on after the log is copied and truncated?** We take the writer to be carrying on. If it had died after writing "ready" with no newline, the next writer's "starting" makes "readystarting", which passes. Dropping the half would miss a line that a rotation split.
+7. **Is 128 open files for each log enough?** A service that reopens its log, and then writes nothing for that many rotations, is no longer followed, and there's no warning.
 
 ## Rules that must always hold
 1. No line that's written to a watched log is missed, whether the log is rotated, truncated or renamed.
@@ -18,8 +17,9 @@
 5. Once a wait has timed out, no other command starts.
 6. A wait ends only at a line that contains its text, and never at one that was finished before the log was first watched.
 7. A line in a file that never was the log, and never had a copy's name, doesn't end a wait.
+8. A runbook that's refused runs no command.
 
-README.md ("Rotation") lists the cases in which rules 1, 2 and 6 aren't kept.
+README.md ("One path for each log" and "Rotation") lists the cases in which rules 1, 2 and 6 aren't kept.
 
 ## Other rules
 - A line that's half written when the watch begins counts, whole, once it's finished. If its start was truncated away before the log was first watched, only the rest is seen.
@@ -28,7 +28,6 @@ README.md ("Rotation") lists the cases in which rules 1, 2 and 6 aren't kept.
 - A different file that takes the log's name is all new, whatever it holds. That includes the new target of a symbolic link, and the result of `sed -i`.
 - A `fresh` step only skips lines. It still follows the files that were rotated during earlier steps.
 - A symbolic link is checked every 20 ms, so a target that it has for less time may be missed. So may a log that's rotated within that time in a folder that's new, or can't be watched.
-- Steps share a position if their paths are the same apart from `.`, doubled slashes and the working folder. Two links to one file are two logs.
 - Up to 128 files stay open for each log, and then the rotated file that has been quiet longest is closed, but never the one that was last written. A rotated file that's truncated after a new log has appeared is no longer followed.
 - A log that exists but can't be read, or isn't a regular file, fails its first step before the command starts. One that turns up unreadable later is tried again until the timeout, with a warning.
 - If there's a backlog when the time is up, reading goes on for up to a second more, and a line that's found then counts.

@@ -28,7 +28,7 @@ Build it with `stet build`, which writes tmp/main, or `stet release -o out/runbo
     [2/3] timed out: Catch up: no "replica caught up" in node.log after 2s
     [3/3] skipped: Put it back in service
 
-Standard error has the commands' own output, and a log of each start, match, timeout and exit status. The exit code is 0 if every step passed, 1 if one didn't, and 2 if the runbook is unreadable or has a mistake, in which case nothing is run.
+Standard error has the commands' own output, and a log of each start, match, timeout and exit status. The exit code is 0 if every step passed, 1 if one didn't, and 2 if the runbook is unreadable, has a mistake or has two paths to one log, in which case nothing is run.
 
 ## Steps
 | Line | Meaning |
@@ -43,6 +43,8 @@ Standard error has the commands' own output, and a log of each start, match, tim
 A value is the rest of its line, without the spaces around it. Blank lines, and those that begin with `#`, are ignored.
 
 **Which lines count.** A log is watched from just before the command of the first step that names it. A later step on that log carries on from the line after the previous match, even if that was written before the step began. Use `fresh` where a leftover line could be mistaken for a new one, as when you restart a service twice.
+
+**One path for each log.** Steps are on the same log if their paths are the same apart from `.`, doubled slashes and the working folder. If two other paths lead to one file when the checklist starts, by a symbolic link, a hard link or `..`, the runbook is refused, and the message gives both. That includes a log that doesn't exist yet, if its folder does. A link that's made during the run isn't noticed, and nor is a path through a folder that's missing or can't be entered at the start. One line can then end two waits.
 
 **Commands.** A step also fails if its command fails before the line comes, or within a second after. Add `|| true` to leave it to the wait. A command that's still running after that second is left running, even when the checklist ends, so it may be the service itself. Only the command of a step that fails or is interrupted is stopped, and only if its `sh` is still running. Its whole process group gets SIGTERM, and what's left of that gets SIGKILL 5 s later.
 
@@ -76,6 +78,7 @@ Have services append to their logs, with `>>` and not `>`. One that doesn't leav
 - A step's command starts only after the previous step's wait has matched at that step's own line. If it's the first on its log, or `fresh`, the watch begins before it. No command starts twice or in place of another, and nothing else starts a program.
 - None starts once a wait has timed out, or once a signal or the failure of a step's command has been noticed during that step, even after its line. Both are checked again after the line has matched, and a signal once more just before the next command.
 - The exit code is 0 only if every wait matched and no such failure or signal was noticed.
+- If the exit code is 2, no command was started.
 - A step that passed never has its command stopped. Stopping a command doesn't finish until its whole process group has gone, or has been sent SIGKILL.
 
 These say what never happens. That a step does pass when its line comes is only tested. So is noticing an exit or a signal, that a failed step's command does get stopped, and how long each wait lasts.
@@ -84,7 +87,7 @@ These say what never happens. That a step does pass when its line comes is only 
 - The steps on one log take turns in the runbook's order, and a `fresh` one starts the turns again. Each ends at the first line after the previous one's that contains its text, out of the lines that were read for them. So no line that's read once ends two waits.
 - Every line that's read from a log is examined once, in order, and only for that log's steps. A step that carries on skips nothing, and a log isn't closed while a step still needs it.
 
-Deciding whether two paths name one log is only tested.
+No command starts until the logs' paths have been compared, and the comparison finds two logs with one destination whenever there are any. Working out which paths count as one log, and where each leads, is only tested.
 
 **Reading** (src/lines.stet, src/cursor.stet and src/follower.stet)
 - Splitting the bytes that were read into lines loses and repeats nothing, apart from the zeros at the start of a file, and holds back a line until its newline. Every line that's finished is passed on, unless an error fails the step.
@@ -98,5 +101,6 @@ The runbook's format and the printed results are only tested too.
 - src/follower.tests does the same for logs that are cut partway, touched, or written by a service that doesn't append.
 - src/arrivals.tests tries generated names for a log's copies, and for the other files in its folder.
 - src/whole_checklist.tests runs generated checklists, with two rotating logs, `fresh` steps, timeouts and failures, and compares the results and the commands with a model's.
+- src/same_file.tests runs generated runbooks whose paths go through links and `..`.
 - src/main.tests tries the edges of the time limits, and a signal in each part of a step.
 - The scripts in test/ use real files, processes and signals.

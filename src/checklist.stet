@@ -6,6 +6,7 @@ import ./commands { CannotStart, Commands }
 import ./logs { Logs }
 import ./outcome { Outcome }
 import ./runbook { Step }
+import ./same_file { refuse_same_file }
 
 // How long a command has to exit after its line has come, so that a failure just after still stops
 // the checklist. One that takes longer may be the service itself, and is left running.
@@ -27,6 +28,10 @@ pub fn run(steps: [Step]) -> Bool {
   }
 
   claim before Commands.start(_, _, _) { Runner.wait_for_line never returned :timed_out }
+
+  // No command starts unless the logs were found to be different files, and none if it's refused.
+  claim before Commands.start(_, _, _) { refuse_same_file(steps: steps) returned _ }
+  claim if fails { Commands.start never called }
 
   // No command starts after a failure or a signal, even one that came after the step's line.
   claim before Commands.start(_, _, _) { is_unhindered() }

@@ -35,7 +35,7 @@ fn split(path: Str) -> (Text, Text) {
 }
 
 // Returns the folder and name that `log` leads to, which needn't exist.
-fn locate(log: Path) -> (Text, Text) {
+pub fn locate(log: Path) -> (Text, Text) {
   var path = log.display()
   for _ in 0..max_links {
     (folder, name) = split(path)

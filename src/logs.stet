@@ -1,12 +1,12 @@
 // The logs that a runbook watches. A log is followed from the first step that names it until the
 // last of its waits has matched, so no line falls between two steps.
 import io
-import system
 import tasks
 import ./follower { Follower, Progress }
 import ./groups { Group, Groups }
 import ./lines { lines_in }
 import ./runbook { Step }
+import ./same_file { refuse_same_file }
 import ./waits { Waits, ending_lines }
 
 // Some changes aren't reported, such as a new folder or another machine's write to a shared disk.
@@ -36,7 +36,7 @@ spec fn LogWatch.serves(self, group: Group, steps: [Step]) -> Bool {
     and (every turn, index in group.steps { steps.get(index)?.expected == @waits.expected[turn] })
     and group.steps.first() is some(first)
     and first < steps.size
-    and @path == path_of(steps[first])
+    and @path == steps[first].log_path()
     and (@follower is not some(follower) or follower.path == @path)
 }
 
@@ -49,17 +49,16 @@ pub fn Logs.new(steps: [Step]) -> Logs {
   }
 
   working_folder = io.real_path(".")
-  groups = Groups.new(steps, steps.map(step => full_name(step.log, working_folder)))
+  names = steps.map(step => full_name(step.log, working_folder))
+  refuse_same_file(steps, names)
+  groups = Groups.new(steps, names)
   watches = groups.all.map(group => LogWatch {
-    path: path_of(steps[group.steps[0]]),
+    path: steps[group.steps[0]].log_path(),
     waits: Waits.new(group.steps.map(index => steps[index].expected)),
   })
 
   Logs { groups, watches }
 }
-
-// The runbook is the operator's own, and may run any command anyway.
-fn path_of(step: Step) -> Path { system.any_path(step.log) }
 
 // Gives a.log, ./a.log and /here/a.log one name. Links aren't resolved, since they may be
 // repointed.

@@ -42,6 +42,9 @@ fn main() -> u8 {
 
   claim (result == 0) == (checklist.run returned true)
 
+  // A runbook that's refused runs no command.
+  claim if result == 2 { commands.Commands.start never called }
+
   options = cli.read<Options>("runbook") catch e { return cli.report(e) }
   text = io.read_text(options.file.path()) catch e { return io.report(2, "runbook: {e}") }
   steps = runbook.parse(text) catch e { return io.report(2, "runbook: {options.file}: {e}") }

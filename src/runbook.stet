@@ -1,4 +1,5 @@
 // Reads the text of a runbook. README.md describes the format.
+import system
 import time
 
 pub data Step {
@@ -9,6 +10,9 @@ pub data Step {
   timeout: Duration,
   is_fresh: Bool = false,  // The step ignores the lines that were written before it began.
 }
+
+// The runbook is the operator's own, and may run any command anyway.
+pub fn Step.log_path(self) -> Path { system.any_path(@log) }
 
 pub data Invalid { line_number: Int, problem: Problem }
 
