@@ -1,13 +1,12 @@
 # Notes
 
 ## Open questions
-1. **May a line that was written before a step's command started end that step's wait?** SPEC.md says that every line is examined exactly once, so when several steps watch one log, each carries on from the line after the previous match, even if that line came early. That's right for "ready" followed at once by "replica caught up". It's wrong if a leftover "ready" could pass for a later restart's, so a step can say `fresh` to ignore all that came before it. Should `fresh` be the default?
-2. **Does a command that fails stop the checklist?** SPEC.md only names a timeout. We stop, since going on after a failed restart is the greater harm. `|| true` leaves the decision to the wait.
-3. **What happens to a command that's still running at the end?** It may be the service itself, so it's left running. Only the command of the step that stopped the checklist is ended, and only if its `sh` is still running. So after `run restart &`, the restart carries on past a timeout. Should that be ended too?
-4. **Is 4 KB the right size for "the same log"?** A log that's cut partway or touched looks just like one that's emptied and given the same first lines. We take it for a cut if the first 4 KB are unchanged. So a shorter log is read again after a cut or `touch -m`, and an old "ready" can pass a step. And `cp same-report node.log` over a longer one is usually missed, with a warning. A smaller size means fewer wrong passes and more wrong timeouts.
-5. **Is a file that takes the log's name all new, even if it's a copy of the log?** We say so, since a restarted service may write just what it wrote before. But after `sed -i` on the log, or a link that's pointed at an older log, an old "ready" passes the step. So it can when the log is copied over an earlier rotated file. Skipping what matches the old log would stop most of that, and would miss a repeated "ready".
-6. **Does half a line carry on after the log is copied and truncated?** We take the writer to be carrying on. If it had died after writing "ready" with no newline, the next writer's "starting" makes "readystarting", which passes. Dropping the half would miss a line that a rotation split.
-7. **Is 128 open files for each log enough?** A service that reopens its log, and then writes nothing for that many rotations, is no longer followed, and there's no warning.
+1. **Does a command that fails stop the checklist?** SPEC.md only names a timeout. We stop, since going on after a failed restart is the greater harm. `|| true` leaves the decision to the wait.
+2. **What happens to a command that's still running at the end?** It may be the service itself, so it's left running. Only the command of the step that stopped the checklist is ended, and only if its `sh` is still running. So after `run restart &`, the restart carries on past a timeout. Should that be ended too?
+3. **Is 4 KB the right size for "the same log"?** A log that's cut partway or touched looks just like one that's emptied and given the same first lines. We take it for a cut if the first 4 KB are unchanged. So a shorter log is read again after a cut or `touch -m`, and an old "ready" can pass a step. And `cp same-report node.log` over a longer one is usually missed, with a warning. A smaller size means fewer wrong passes and more wrong timeouts.
+4. **Is a file that takes the log's name all new, even if it's a copy of the log?** We say so, since a restarted service may write just what it wrote before. But after `sed -i` on the log, or a link that's pointed at an older log, an old "ready" passes the step. So it can when the log is copied over an earlier rotated file. Skipping what matches the old log would stop most of that, and would miss a repeated "ready".
+5. **Does half a line carry on after the log is copied and truncated?** We take the writer to be carrying on. If it had died after writing "ready" with no newline, the next writer's "starting" makes "readystarting", which passes. Dropping the half would miss a line that a rotation split.
+6. **Is 128 open files for each log enough?** A service that reopens its log, and then writes nothing for that many rotations, is no longer followed, and there's no warning.
 
 ## Rules that must always hold
 1. No line that's written to a watched log is missed, whether the log is rotated, truncated or renamed.
@@ -18,6 +17,7 @@
 6. A wait ends only at a line that contains its text, and never at one that was finished before the log was first watched.
 7. A line in a file that never was the log, and never had a copy's name, doesn't end a wait.
 8. A runbook that's refused runs no command.
+9. A result never says "before its command" of a line that was written after that command started.
 
 README.md ("One path for each log" and "Rotation") lists the cases in which rules 1, 2 and 6 aren't kept.
 

@@ -42,7 +42,7 @@ Standard error has the commands' own output, and a log of each start, match, tim
 
 A value is the rest of its line, without the spaces around it. Blank lines, and those that begin with `#`, are ignored.
 
-**Which lines count.** A log is watched from just before the command of the first step that names it. A later step on that log carries on from the line after the previous match, even if that was written before the step began. Use `fresh` where a leftover line could be mistaken for a new one, as when you restart a service twice.
+**Which lines count.** A log is watched from just before the command of the first step that names it. A later step on that log carries on from the line after the previous match, even if that was written before the step began. If the line had already been read when the step's command started, the result has `(before its command)` in place of the time. The command still runs, and the step passes or fails as usual. Use `fresh` where a leftover line could be mistaken for a new one, as when you restart a service twice.
 
 **One path for each log.** Steps are on the same log if their paths are the same apart from `.`, doubled slashes and the working folder. If two other paths lead to one file when the checklist starts, by a symbolic link, a hard link or `..`, the runbook is refused, and the message gives both. That includes a log that doesn't exist yet, if its folder does. A link that's made during the run isn't noticed, and nor is a path through a folder that's missing or can't be entered at the start. One line can then end two waits.
 
@@ -83,8 +83,9 @@ Have services append to their logs, with `>>` and not `>`. One that doesn't leav
 
 These say what never happens. That a step does pass when its line comes is only tested. So is noticing an exit or a signal, that a failed step's command does get stopped, and how long each wait lasts.
 
-**Which line ends a wait** (src/groups.stet, src/logs.stet and src/waits.stet)
+**Which line ends a wait** (src/checklist.stet, src/groups.stet, src/logs.stet and src/waits.stet)
 - The steps on one log take turns in the runbook's order, and a `fresh` one starts the turns again. Each ends at the first line after the previous one's that contains its text, out of the lines that were read for them. So no line that's read once ends two waits.
+- A step's line is marked as before its command just when it had been read by the time that command started.
 - Every line that's read from a log is examined once, in order, and only for that log's steps. A step that carries on skips nothing, and a log isn't closed while a step still needs it.
 
 No command starts until the logs' paths have been compared, and the comparison finds two logs with one destination whenever there are any. Working out which paths count as one log, and where each leads, is only tested.

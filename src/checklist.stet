@@ -74,6 +74,7 @@ pub fn run(steps: [Step]) -> Bool {
   var is_passing = true
   for index, step in steps {
     invariant runner.logs.groups.steps == steps
+    invariant every later in index..steps.size { Commands.start(index: later) never called }
     invariant if is_passing { index == 0 or has_passed(steps, index - 1) }
     invariant if is_passing {
       is_unhindered() and Runner.wait_for_line never returned :timed_out
@@ -149,6 +150,16 @@ fn Runner.attempt_step(edit self, index: Size, step: Step) -> Outcome {
     Commands.start returned _ and timeout == step.timeout
   }
 
+  // Nothing is read between the start of the command and the start of its wait. So a line that the
+  // wait begins with was written before the command, and the result is the one that the wait gave.
+  claim before Runner.wait_for_line(_, _, _) {
+    after Commands.start(_, _, _) returned _ { Logs.examine never called }
+  }
+
+  claim if succeeds and result is :matched(_, timing) {
+    last Runner.wait_for_line returned :matched(_, waited) and waited == timing
+  }
+
   // A signal is looked for after the pause, just before the command starts.
   claim before Commands.start(_, _, _) {
     after Runner.follow_until(_, _, _) returned _ { is_interrupted returned false }
@@ -178,6 +189,12 @@ fn Runner.wait_for_line(edit self, index: Size, timeout: Duration) -> Outcome {
   claim if succeeds and result is :timed_out { @logs.match_for(index) is none }
   claim if succeeds and result is :matched(_, _) { is_unhindered() }
 
+  // A line is only said to have come before the command if it had been read by then, and always is.
+  claim if succeeds and result is :matched(line, timing) {
+    (timing is :before_command) == (old @logs.match_for(index) == line)
+  }
+
+  was_read = @logs.match_for(index) is not none
   start = Clock.monotonic()
   @follow_until(timeout, runner => {
     runner.logs.match_for(index) is not none or runner.obstacle(index) is not none
@@ -190,7 +207,7 @@ fn Runner.wait_for_line(edit self, index: Size, timeout: Duration) -> Outcome {
   }
 
   logging.log(:info, "wait matched", numbers: [("step", index + 1)])
-  :matched(line, Clock.monotonic() - start)
+  :matched(line, if was_read { :before_command } else { :after(Clock.monotonic() - start) })
 }
 
 // What stops a step, whether or not its line has come.

@@ -153,6 +153,28 @@ test "a command that fails stops the checklist, even if its line came before it 
   expect results()[1..] == ["[2/3] failed: b: the command exited with code 3", "[3/3] skipped: c"]
 }
 
+test "a leftover line passes its step, whose command still runs, and the result shows it" {
+  exit_code = run_beside(() => {
+    write_after(1s, "plugin ready\nserver ready\nnow ready")
+    write_after(1s, "\n")
+  })
+
+  expect exit_code == 0 and Exec.calls.size == 3
+  expect results() == [
+    "[1/3] ok: a (1.0s): plugin ready",
+    "[2/3] ok: b (before its command): server ready",
+    "[3/3] ok: c (1.0s): now ready",
+  ]
+}
+
+test "a line is before its command just when it's written before that starts" {
+  // The first command starts 20 ms after its log is first watched.
+  time = each(1ms, 19ms, 21ms)
+  expect run_beside(() => write_after(time, "ready\nready\nready\n")) == 0
+  expect results()[0]
+    == "[1/3] ok: a ({if time < 20ms { "before its command" } else { "0.0s" }}): ready"
+}
+
 test "a line that comes just after the deadline doesn't count" {
   expect run_beside(() => write_after(10021ms, "ready\nready\nready\n")) == 1
   expect Exec.calls.size == 1

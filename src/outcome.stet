@@ -7,7 +7,7 @@ import ./runbook { Step }
 const max_shown_bytes = 200
 
 pub type Outcome =
-  | matched(line: List<u8>, after: Duration)
+  | matched(line: List<u8>, Timing)
   | timed_out
   | command_failed(Status)
   | cannot_start(LogLine)
@@ -15,9 +15,15 @@ pub type Outcome =
   | interrupted
   | skipped
 
+// When a step's line was read. One that came before the command may be left over from an earlier
+// step.
+pub type Timing = before_command | after(Duration)
+
 pub fn Outcome.describe(self, step: Step) -> Text {
   description = match self {
-    :matched(line, after) => "ok: {step.name} ({after.float_seconds().to_fixed(1)}s): {shown(line)}"
+    :matched(line, :before_command) => "ok: {step.name} (before its command): {shown(line)}"
+    :matched(line, :after(time)) =>
+      "ok: {step.name} ({time.float_seconds().to_fixed(1)}s): {shown(line)}"
     :timed_out =>
       "timed out: {step.name}: no \"{step.expected}\" in {step.log} after {step.timeout}"
     :command_failed(status) => "failed: {step.name}: the command {status}"

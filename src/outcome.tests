@@ -1,6 +1,6 @@
 fn describe_match(line: Str) -> Text {
   step = Step { name: "Start", command: "start", log: "log", expected: "up", timeout: 5s }
-  Outcome.matched(line.bytes, 1500ms).describe(step)
+  Outcome.matched(line.bytes, :after(1500ms)).describe(step)
 }
 
 test "a matched line is made safe to show, and a long one is cut" {

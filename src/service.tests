@@ -122,6 +122,11 @@ pub fn Service.prepare_for_watch(edit self) {
 
 pub fn Service.forget_finished_lines(edit self) { @written = @written.split('\n').last() else "" }
 
+pub fn Service.has_line_with(self, text: Str) -> Bool {
+  (finished, some(_)) = @written.cut_last('\n') else return false
+  finished.contains(text)
+}
+
 // Forgets the finished lines up to the first that contains `text`, and returns that one.
 pub fn Service.take_line_with(edit self, text: Str) -> Text? {
   while @written.cut('\n') is (line, some(rest)) {

@@ -73,11 +73,15 @@ fn World.play_step(edit self, index: Size, plan: Plan, trouble: Trouble?) -> Tex
   }
 
   command_end = Clock.monotonic() + command_time
+  is_leftover = @services[Int(plan.log)].has_line_with(plan.expected.name)
   @play(plan.events)
   if trouble is some(:failure) { return "failed: s{index}: the command exited with code 3" }
 
   edit writer = @services[Int(plan.log)]
-  if writer.take_line_with(plan.expected.name) is some(line) { return passed(index, line) }
+  if writer.take_line_with(plan.expected.name) is some(line) {
+    return passed(index, line, is_leftover)
+  }
+
   if trouble is some(:silence) {
     return "timed out: s{index}: no \"{plan.expected}\" in {plan.path()} after 2s"
   }
@@ -91,8 +95,9 @@ fn World.play_step(edit self, index: Size, plan: Plan, trouble: Trouble?) -> Tex
   passed(index, writer.take_line_with(plan.expected.name) else panic("it was just written"))
 }
 
-fn passed(index: Size, line: Str) -> Text {
-  "ok: s{index}: {line.first_bytes(200)}{if line.size > 200 { "..." } else { "" }}"
+fn passed(index: Size, line: Str, is_leftover: Bool = false) -> Text {
+  note = if is_leftover { " (before its command)" } else { "" }
+  "ok: s{index}{note}: {line.first_bytes(200)}{if line.size > 200 { "..." } else { "" }}"
 }
 
 // Returns the results of the steps that have to run.
@@ -113,6 +118,7 @@ fn play_checklist(history: [Event], plans: [Plan], trouble: (Size, Trouble)?) ->
 }
 
 fn without_time(line: Str) -> Text {
+  if line.contains(" (before its command): ") { return line }
   (start, some(rest)) = line.cut_text(" (") else return line
   "{start}{rest.cut(')').1 else ""}"
 }

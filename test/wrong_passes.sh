@@ -74,3 +74,15 @@ restart_twice current.log > steps
 run 2 < /dev/null
 grep -qF ' node.log and current.log ' errors
 if grep -q stopped node.log; then exit 1; fi
+
+begin "A leftover line shows in the result."
+{
+  step Restart 'printf "plugin ready\nserver ready\n" >> db.log' db.log ready
+  step 'Restart again' true db.log ready
+  step 'Restart once more' 'echo now ready >> db.log' db.log ready
+} > steps
+run 0 <<'END'
+[1/3] ok: Restart (time): plugin ready
+[2/3] ok: Restart again (before its command): server ready
+[3/3] ok: Restart once more (time): now ready
+END
