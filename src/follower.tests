@@ -492,6 +492,22 @@ test "skipping to the end also skips a rewrite with the same bytes" {
 // Over 4 KB of lines, of which the first would end a wait.
 fn long_log() -> Text { List.filled_by(1000, number => "ready {number}\n").join("") }
 
+test "a long rotated file isn't read again when the log is copied over it" {
+  start = long_log()
+  var follower = follow("{start}{each("old\n", "server stopped\nold\n", start)}")
+  rename("log", "log.1")
+  append("log", "{start}server ready\n")
+  expect follower.new_lines() == "{start}server ready\n"
+
+  // The file is never seen empty, and its first 4 KB stay the same, so this looks like a cut.
+  truncate("log.1")
+  append("log.1", "{start}server ready\n")
+  expect follower.new_lines() == ""
+  append("log.1", "later\n")
+  expect follower.new_lines() == ""
+  expect Log.lines.size == 1 and Log.lines[0].contains("no longer followed")
+}
+
 test "a long log that's only truncated partway isn't read again" {
   var follower = follow(long_log())
   io.open_to_write("log").resize(each(4096, 5000, long_log().size - 1))

@@ -86,3 +86,15 @@ run 0 <<'END'
 [2/3] ok: Restart again (before its command): server ready
 [3/3] ok: Restart once more (time): now ready
 END
+
+begin "A rotated file that's overwritten is dropped, even if its first 4 KB stay the same."
+seq -f 'setting %g is on' 0 299 > banner
+{ cat banner; echo 'an old line'; } > log
+{
+  step Restart 'mv log log.1; cat banner > log; echo server ready >> log' log ready
+  step 'Back up' "$(stalled 'cp log log.1')" log ready 500ms
+} > steps
+run 1 <<'END'
+[1/2] ok: Restart (time): server ready
+[2/2] timed out: Back up: no "ready" in log after 500ms
+END
