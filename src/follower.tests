@@ -206,6 +206,13 @@ test "the lines that a truncation took are read from its copy" {
   expect follower.new_lines() == "a\nb\ncut\n"
 }
 
+test "so they are if the copy's name has a word, and no number" {
+  var follower = follow("old\n")
+  append("log", "ready\n")
+  copy_and_truncate("log", "./{each("log.old", "log.bak")}")
+  expect follower.new_lines() == "ready\n"
+}
+
 test "a copy of what has been read repeats nothing" {
   var follower = follow("old\n")
   append("log", "a\n")

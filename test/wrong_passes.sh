@@ -46,6 +46,13 @@ run 0 <<'END'
 [3/3] ok: Numbered (time): three up
 END
 
+begin "So is one that ends in .old."
+echo old > log
+step Restart "$(stalled 'echo ready >> log; cp log log.old; : > log')" log ready > steps
+run 0 <<'END'
+[1/1] ok: Restart (time): ready
+END
+
 # Three steps, of which the last two would both end at one "ready" if $1 led to node.log.
 restart_twice() {
   step Stop 'echo stopped >> node.log' node.log stopped
