@@ -1,6 +1,9 @@
 // Which files a log's lines may come from, as seen through a follower.
+import file_details
+import io
 import sim
 import system { Disks, FakeDisk, FakeLog }
+import tasks
 import unix { FakeWatch }
 import ./follower { Follower }
 import ./service { append, copy_and_truncate, rename, truncate }
@@ -115,4 +118,60 @@ test "a name is a copy's only if it has all of a number, or the start of a date"
   short = ["", ".", "-", "-12345", "-1234-", "-1234-5", "-1234-5-6", "-123-45", "-123.456"]
   misspelled = [".1.2", ".1Z", "-12345-67", "-1234:56", "-1234--56", ":123456", "-123456a", "-old"]
   for suffix in short[..] + misspelled { expect not is_rotated_name("node{suffix}", "node") }
+}
+
+// Takes in the reports that have come, as a step does between two looks.
+fn wait_for_change(edit follower: Follower) { tasks.limit_waits(20ms, () => follower.wait()) }
+
+test "a link with a copy's name doesn't make a copy of the file that it leads to" {
+  append("node", "")
+  append("node-2", "ready\n")
+  var follower = follow("node")
+  append("node", "starting\n")
+  file_details.make_symlink("node-2", "node.1")
+  expect new_lines(edit follower) == "starting\n"
+  expect Log.lines.is_empty()
+}
+
+test "a new file isn't the log because a link used to lead to its name" {
+  file_details.make_symlink("a", "node")
+  var follower = follow("node")
+  io.remove("node")
+  file_details.make_symlink("b", "node")
+  append("a", "ready\n")
+  append("b", "starting\n")
+  wait_for_change(edit follower)
+  expect new_lines(edit follower) == "starting\n"
+}
+
+test "but it is if the link still led there when it was created" {
+  file_details.make_symlink("a", "node")
+  var follower = follow("node")
+  append("a", "ready\n")
+  if each(false, true) { rename("a", "away") }
+  io.remove("node")
+  file_details.make_symlink("b", "node")
+  wait_for_change(edit follower)
+  expect new_lines(edit follower) == "ready\n"
+}
+
+test "a file isn't the log because it once had the name that a link now leads to" {
+  var follower = follow("node")
+  append("b", "ready\n")
+  rename("b", "away")
+  file_details.make_symlink("b", "node")
+  append("b", "starting\n")
+  expect new_lines(edit follower) == "starting\n"
+}
+
+test "a renamed log isn't looked for in a folder that has replaced its own" {
+  for folder in ["logs", "next"] { io.make_folders("./{folder}") }
+  append("next/away", "ready\n")
+  var follower = follow("logs/node")
+  append("logs/node", "")
+  rename("logs/node", "logs/away")
+  wait_for_change(edit follower)
+  rename("logs", "previous")
+  rename("next", "logs")
+  expect new_lines(edit follower) == ""
 }
