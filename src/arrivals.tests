@@ -175,3 +175,73 @@ test "a renamed log isn't looked for in a folder that has replaced its own" {
   rename("next", "logs")
   expect new_lines(edit follower) == ""
 }
+
+table Name | text: Str {
+  log      | "node"
+  rotated  | "node.1"
+  first    | "a"
+  second   | "b"
+}
+
+fn Name.path(self) -> Path { "logs/{@text}" }
+
+// What may happen in the log's folder, and what the reader does in between.
+type Move =
+  | write(Name)
+  | rename(Name, Name)
+  | remove(Name)
+  | link(at: Name, target: Name)
+  | swap_folder
+  | wait
+  | look
+
+type Moves = List<Move> where it.size <= 40
+
+// Each line holds the inode of its file. The files are kept open, so that no inode is used twice.
+data Witness { files: List<io.File> = [], trusted: Set<Text> = Set(), seen: Text = "" }
+
+fn Witness.play(edit self, move: Move, edit follower: Follower) {
+  match move {
+    :write(name) => {
+      file = io.open_to_write(name.path(), durable: false)
+      file.add("{file.stat().inode}\n")
+      @files.push(file)
+    }
+    :rename(from, to) => rename(from.path(), to.path())
+    :remove(name) => io.remove(name.path(), durable: false)
+    :link(at, target) => {
+      file_details.make_symlink(system.any_path(target.text), "logs/new-link")
+      rename("logs/new-link", at.path())
+    }
+    :swap_folder => {
+      rename("logs", "aside")
+      rename("spare", "logs")
+      rename("aside", "spare")
+    }
+    :wait => wait_for_change(edit follower)
+    :look => @seen += follower.look().lines.utf8_lossy()
+  }
+}
+
+fn Witness.note_names(edit self) {
+  log = io.stat(Name.log.path()) catch _ { none }
+  for file in [log, io.stat_no_follow(Name.rotated.path())] {
+    if file is some(stat) { @trusted.add("{stat.inode}") }
+  }
+}
+
+test "every line that's read is from a file that was the log, or had a copy's name" (
+  history: Moves,
+  moves: Moves,
+) {
+  set_time_limit(120s)
+  for folder in ["logs", "spare"] { io.make_folders("./{folder}") }
+  var follower = follow(Name.log.path()), witness = Witness {}
+  for move in history + [:wait, :look] + moves + [:wait, :look, :look] {
+    // A move may not be possible, such as renaming a file that isn't there.
+    witness.play(move, edit follower) catch _ {}
+    witness.note_names()
+  }
+
+  for line in witness.seen.lines() { expect witness.trusted.has(line) }
+}
