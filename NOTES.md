@@ -25,6 +25,7 @@ README.md ("One path for each log" and "Rotation") lists the cases in which rule
 - A line that's half written when the watch begins counts, whole, once it's finished. If its start was truncated away before the log was first watched, only the rest is seen.
 - Half a line is never joined to the start of another file. After a truncation it's dropped, unless the log was copied first, in which case the writer is taken to be carrying on.
 - After a partial cut, what's left of a line that was cut in two is dropped, unless more was written before the cut was noticed.
+- A symbolic link is never a copy, whatever its name.
 - A different file that takes the log's name is all new, whatever it holds. That includes the new target of a symbolic link, and the result of `sed -i`.
 - A `fresh` step only skips lines. It still follows the files that were rotated during earlier steps.
 - A symbolic link is checked every 20 ms, so a target that it has for less time may be missed. So may a log that's rotated within that time in a folder that's new, or can't be watched.

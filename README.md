@@ -63,9 +63,10 @@ Changes are read as soon as they're reported, but Linux doesn't make a writer wa
 - If it's destroyed before it can be read, by a truncation with no usable copy, or because a new log is removed or leaves the folder before it's opened. The second is logged as a warning. While nothing has been read from a log, a copy is only usable if it was created after the line was written.
 - If a log is truncated and refilled with the same bytes *and more*, within about 20 ms or before it's next read. Only the extra lines are seen. The same bytes alone, as from a second `echo ready > node.log`, are seen as new.
 - If a log is refilled with the same first 4 KB before it's seen to be empty, or loses over 4 KB in a partial cut and is written before it's next read. Both are logged as a warning.
+- If the log is a symbolic link, and the line is in a file that was only its target between two reads. Linux doesn't say where a link used to lead.
 - If it's written to a rotated file that's been quiet for 128 rotations, other than the one that was last written.
 
-**An old line can count,** and so end a wait wrongly:
+**An old line, or another file's, can count,** and so end a wait wrongly:
 - If a copy of the log is given the log's name, as by `sed -i`.
 - If the log is copied over a file that was rotated by a rename during this run. That file has to have been empty, or hold just what the log starts with, or not have been read since the rename.
 - If the log is cut to under 4 KB, or is under 4 KB and gets a `touch -m`, or bytes that were already read are overwritten. A plain `touch` is harmless.
@@ -100,7 +101,7 @@ Choosing which file to read, and from where, is only tested. That's all of the h
 The runbook's format and the printed results are only tested too.
 - src/exactly_once.tests compares what's read with what was written, under generated rotations. The log may be missing, or have half a line, when the watch begins.
 - src/follower.tests does the same for logs that are cut partway, touched, or written by a service that doesn't append.
-- src/arrivals.tests tries generated names for a log's copies, and for the other files in its folder.
+- src/arrivals.tests tries generated names for a log's copies, and for the other files in its folder. It also checks where each line came from, under generated renames, links and changes of folder.
 - src/whole_checklist.tests runs generated checklists, with two rotating logs, `fresh` steps, timeouts and failures, and compares the results and the commands with a model's.
 - src/same_file.tests runs generated runbooks whose paths go through links and `..`.
 - src/main.tests tries the edges of the time limits, and a signal in each part of a step.

@@ -1,7 +1,6 @@
 // Opens each file that takes a log's name, in order. One may be rotated away before it can be
 // opened, even several times, so it's traced through the folder's renames. The same goes for the
 // copy that some rotations make before they truncate the log.
-import file_details
 import io
 import logging
 import system
@@ -44,12 +43,19 @@ type Lead {
 }
 
 type Place = named(Text) | moving(Int) | gone
-type Attempt = due | opened(io.File) | failed(system.FsError)
+
+type Attempt =
+  | due
+  | opened(io.File)
+  | failed(system.FsError)
+  | misled  // The name leads to some other file, so it's no use trying again.
 
 pub fn Arrivals.new(log: Path) -> Arrivals { Arrivals { log, folder: FolderWatch.new(log) } }
 
 // Whether to call `open` again without waiting.
-pub fn Arrivals.is_behind(self) -> Bool { @leads.first()?.attempt is some(:due | :opened(_)) }
+pub fn Arrivals.is_behind(self) -> Bool {
+  @leads.first()?.attempt is some(:due | :opened(_) | :misled)
+}
 
 // Whether a copy has been made that `open` hasn't returned yet.
 pub fn Arrivals.is_copy_pending(edit self) -> Bool {
@@ -59,12 +65,15 @@ pub fn Arrivals.is_copy_pending(edit self) -> Bool {
 
 // Returns the next files. `newest` is the last one that the caller has. A file may come twice.
 pub fn Arrivals.open(edit self, newest: io.Stat?) -> List<Arrival> {
-  if @leads.is_empty() { @folder.refresh() }
+  // The reports come first, since they may be from before a link or the folder was changed.
   @catch_up()
+  if @leads.is_empty() {
+    @folder.refresh()
 
-  // Not every arrival is reported, as when the folder itself is new.
-  if @leads.is_empty() and is_other_file(@log, newest) {
-    @leads.push(Lead { role: :log, place: :named(@folder.log_name) })
+    // Not every arrival is reported, as when the folder itself is new.
+    if is_other_file(@log, newest) {
+      @leads.push(Lead { role: :log, place: :named(@folder.log_name) })
+    }
   }
 
   if @leads.is_empty() { return [] }
@@ -84,6 +93,7 @@ pub fn Arrivals.open(edit self, newest: io.Stat?) -> List<Arrival> {
         // A missing copy isn't news, since many are compressed at once and few are needed.
         @warn("couldn't open a copy of the log: {reason}")
       }
+      (:misled, none) => if role is :log { @warn("couldn't find a file that had the log's name") }
       (:due, none) => panic("a settled lead has been tried")
     }
   }
@@ -114,7 +124,7 @@ fn Arrivals.catch_up(edit self) {
 
 fn Arrivals.note(edit self, change: Change) {
   name = system.decode_file_name(change.name)
-  is_log = name == @folder.log_name
+  if change.kind is :created | :removed | :moved_here | :moved_away { @folder.note_name(name) }
   is_copy = is_rotated_name(name, @folder.log_name)
   match change.kind {
     :moved_away => @move_leads(:named(name), :moving(change.move_id))
@@ -122,7 +132,7 @@ fn Arrivals.note(edit self, change: Change) {
     :created | :moved_here => {
       @move_leads(:named(name), :gone)
       if change.kind is :moved_here { @move_leads(:moving(change.move_id), :named(name)) }
-      if is_log {
+      if @folder.is_log(name) {
         @leads.push(Lead { role: :log, place: :named(name) })
         @write_count += 1  // It may have been written under another name.
       }
@@ -132,13 +142,13 @@ fn Arrivals.note(edit self, change: Change) {
         @leads.push(Lead { role: :new_copy(@write_count), place: :named(name) })
       }
     }
-    :written => if is_log { @write_count += 1 }
+    :written => if name == @folder.log_name { @write_count += 1 }
     :closed_after_write => if is_copy and not @open_copies.swap_remove(name) {
       @leads.push(Lead { role: :changed_copy, place: :named(name) })
     }
     :events_lost => {
       // Their names may mean other files by now.
-      for edit lead in @leads { lead.move_to(:gone, @folder.log_name) }
+      for edit lead in @leads { lead.move_to(:gone, @folder) }
       @warn("the folder changed too fast to follow")
     }
     :metadata_changed | :watch_ended | :unreadable => {}
@@ -171,7 +181,7 @@ fn is_date(stamp: [u8]) -> Bool {
 
 fn Arrivals.move_leads(edit self, from: Place, to: Place) {
   for edit lead in @leads {
-    if lead.place == from { lead.move_to(to, @folder.log_name) }
+    if lead.place == from { lead.move_to(to, @folder) }
   }
 }
 
@@ -182,8 +192,8 @@ fn Arrivals.warn(edit self, reason: LogLine) {
   logging.warn("lines may have been missed", [("log", "{@log}"), ("reason", reason)])
 }
 
-fn Lead.move_to(edit self, take place: Place, log_name: Str) {
-  had_log_name = @place is :named(name) and name == log_name
+fn Lead.move_to(edit self, take place: Place, folder: FolderWatch) {
+  had_log_name = @place is :named(name) and folder.is_log(name)
   if take replace(edit @attempt, :due) is :opened(file) and had_log_name and @fallback is none {
     @fallback = file
   }
@@ -194,22 +204,23 @@ fn Lead.move_to(edit self, take place: Place, log_name: Str) {
 
 fn Lead.try_to_open(edit self, folder: FolderWatch) {
   @attempt = match @place {
-    :named(name) => {
-      // The log may be a link to anywhere, but a copy has to be in the folder.
-      path = if @role is :log { folder.path_of(name).any_links() } else { folder.path_of(name) }
-      (Attempt.opened(file_details.open_regular_file(path))) catch e { :failed(e.reason) }
-    }
+    :named(name) => attempt_to_open(folder, name)
     :moving(_) | :gone => :failed(:missing)
   }
 
   if @attempt is :failed(_) and @first_failure is none { @first_failure = Clock.monotonic() }
 }
 
+fn attempt_to_open(folder: FolderWatch, name: Str) -> Attempt {
+  file = folder.open(name) catch e { return :failed(e.reason) }
+  :opened(take file else return :misled)
+}
+
 // Whether the lead has been opened, or is to be given up on.
 fn Lead.is_settled(self) -> Bool {
   match @attempt {
     :due => false
-    :opened(_) => true
+    :opened(_) | :misled => true
     :failed(_) =>
       @place is :gone or @first_failure is some(time) and Clock.monotonic() - time >= patience
   }

@@ -134,17 +134,39 @@ test "a link with a copy's name doesn't make a copy of the file that it leads to
 }
 
 test "a new file isn't the log because a link used to lead to its name" {
-  file_details.make_symlink("a", "node")
-  var follower = follow("node")
-  io.remove("node")
-  file_details.make_symlink("b", "node")
+  io.make_folders("links")
+  link = system.any_path(each("node", "links/node"))
+  file_details.make_symlink("/here/a", link)
+  var follower = follow(link)
+  io.remove(link)
+  file_details.make_symlink("/here/b", link)
   append("a", "ready\n")
   append("b", "starting\n")
   wait_for_change(edit follower)
   expect new_lines(edit follower) == "starting\n"
 }
 
-test "but it is if the link still led there when it was created" {
+test "nor is it when that link has become a loop" {
+  file_details.make_symlink("a", "node")
+  var follower = follow("node")
+  io.remove("node")
+  file_details.make_symlink("node", "node")
+  append("a", "ready\n")
+  expect new_lines(edit follower) == ""
+}
+
+test "nor is one that's reached through a link that used to be on the way" {
+  io.make_folders("links")
+  file_details.make_symlink("/here/a", "links/node")
+  var follower = follow("links/node")
+  file_details.make_symlink("b", "a")
+  wait_for_change(edit follower)
+  io.remove("links/node")
+  append("b", "ready\n")
+  expect new_lines(edit follower) == ""
+}
+
+test "a link's target counts if it's reported before a change to a link in its folder" {
   file_details.make_symlink("a", "node")
   var follower = follow("node")
   append("a", "ready\n")
@@ -172,7 +194,14 @@ test "a renamed log isn't looked for in a folder that has replaced its own" {
   rename("logs/node", "logs/away")
   wait_for_change(edit follower)
   rename("logs", "previous")
-  rename("next", "logs")
+  if each(false, true) {
+    rename("next", "logs")
+  } else {
+    // Its own folder comes back, but what happened there meanwhile wasn't reported.
+    rename("next/away", "previous/away")
+    rename("previous", "logs")
+  }
+
   expect new_lines(edit follower) == ""
 }
 
@@ -191,6 +220,7 @@ type Move =
   | rename(Name, Name)
   | remove(Name)
   | link(at: Name, target: Name)
+  | link_from_outside(target: Name)
   | swap_folder
   | wait
   | look
@@ -213,6 +243,10 @@ fn Witness.play(edit self, move: Move, edit follower: Follower) {
       file_details.make_symlink(system.any_path(target.text), "logs/new-link")
       rename("logs/new-link", at.path())
     }
+    :link_from_outside(target) => {
+      file_details.make_symlink(system.any_path("logs/{target.text}"), "new-link")
+      rename("new-link", "outside")
+    }
     :swap_folder => {
       rename("logs", "aside")
       rename("spare", "logs")
@@ -223,9 +257,9 @@ fn Witness.play(edit self, move: Move, edit follower: Follower) {
   }
 }
 
-fn Witness.note_names(edit self) {
-  log = io.stat(Name.log.path()) catch _ { none }
-  for file in [log, io.stat_no_follow(Name.rotated.path())] {
+fn Witness.note_names(edit self, log: Path) {
+  current = io.stat(log) catch _ { none }
+  for file in [current, io.stat_no_follow(Name.rotated.path())] {
     if file is some(stat) { @trusted.add("{stat.inode}") }
   }
 }
@@ -236,11 +270,13 @@ test "every line that's read is from a file that was the log, or had a copy's na
 ) {
   set_time_limit(120s)
   for folder in ["logs", "spare"] { io.make_folders("./{folder}") }
-  var follower = follow(Name.log.path()), witness = Witness {}
+  file_details.make_symlink("logs/node", "outside")
+  log = system.any_path(each("logs/node", "outside"))
+  var follower = follow(log), witness = Witness {}
   for move in history + [:wait, :look] + moves + [:wait, :look, :look] {
     // A move may not be possible, such as renaming a file that isn't there.
     witness.play(move, edit follower) catch _ {}
-    witness.note_names()
+    witness.note_names(log)
   }
 
   for line in witness.seen.lines() { expect witness.trusted.has(line) }

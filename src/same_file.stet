@@ -36,9 +36,9 @@ fn destination_of(log: Path) -> Destination? {
     return Destination { device: file.device, inode: file.inode }
   }
 
-  (folder_name, name) = locate(log)
-  folder = try io.stat(system.any_path(folder_name))
-  Destination { device: folder.device, inode: folder.inode, missing_name: name }
+  location = locate(log)
+  folder = try io.stat(system.any_path(location.folder))
+  Destination { device: folder.device, inode: folder.inode, missing_name: location.name }
 }
 
 // Returns two steps that have different logs with the same destination, if there are any.
