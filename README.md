@@ -99,7 +99,7 @@ Choosing which file to read, and from where, is only tested. That's all of the h
 
 ## What's tested
 The runbook's format and the printed results are only tested too.
-- src/exactly_once.tests compares what's read with what was written, under generated rotations. The log may be missing, or have half a line, when the watch begins.
+- src/exactly_once.tests compares what's read with what was written, under generated rotations. The log may be missing, or have half a line, when the watch begins, and is replaced fewer than 128 times.
 - src/follower.tests does the same for logs that are cut partway, touched, or written by a service that doesn't append.
 - src/arrivals.tests tries generated names for a log's copies, and for the other files in its folder. It also checks where each line came from, under generated renames, links and changes of folder.
 - src/whole_checklist.tests runs generated checklists, with two rotating logs, `fresh` steps, timeouts and failures, and compares the results and the commands with a model's.

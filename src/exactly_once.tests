@@ -24,6 +24,10 @@ fn Start.history(self) -> List<Action> {
   }
 }
 
+// Only 128 files stay open for a log, so it's replaced fewer times than that.
+type Actions = List<(Action, Pace)>
+  where it.count(((action, _)) => action is :rotate | :move_away | :remove_once_read) < 128
+
 fn read_until_canceled() -> List<u8> {
   var reader = Follower.start("log"), seen = List<u8>()
   while not tasks.is_canceled() {
@@ -58,14 +62,11 @@ fn check(history: [Action], actions: [(Action, Pace)]) {
   expect not Log.lines.any(line => line.starts_with("warn"))
 }
 
-test "every line is read once, in order" (start: Start, actions: List<(Action, Pace)>) {
+test "every line is read once, in order" (start: Start, actions: Actions) {
   check(start.history(), actions)
 }
 
-test "so it is whatever happened before the watch" (
-  history: List<Action>,
-  actions: List<(Action, Pace)>,
-) {
+test "so it is whatever happened before the watch" (history: List<Action>, actions: Actions) {
   check(history, actions)
 }
 
