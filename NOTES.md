@@ -1,12 +1,7 @@
 # Notes
 
 ## Open questions
-1. **Does a command that fails stop the checklist?** SPEC.md only names a timeout. We stop, since going on after a failed restart is the greater harm. `|| true` leaves the decision to the wait.
-2. **What happens to a command that's still running at the end?** It may be the service itself, so it's left running. Only the command of the step that stopped the checklist is ended, and only if its `sh` is still running. So after `run restart &`, the restart carries on past a timeout. Should that be ended too?
-3. **Is 4 KB the right size for "the same log"?** A log that's cut partway or touched looks just like one that's emptied and given the same first lines. We take it for a cut if the first 4 KB are unchanged. So a shorter log is read again after a cut or `touch -m`, and an old "ready" can pass a step. And `cp same-report node.log` over a longer one is usually missed, with a warning. A smaller size means fewer wrong passes and more wrong timeouts.
-4. **Is a file that takes the log's name all new, even if it's a copy of the log?** We say so, since a restarted service may write just what it wrote before. But after `sed -i` on the log, or a link that's pointed at an older log, an old "ready" passes the step. So it can when the log is copied over an earlier rotated file. Skipping what matches the old log would stop most of that, and would miss a repeated "ready".
-5. **Does half a line carry on after the log is copied and truncated?** We take the writer to be carrying on. If it had died after writing "ready" with no newline, the next writer's "starting" makes "readystarting", which passes. Dropping the half would miss a line that a rotation split.
-6. **Is 128 open files for each log enough?** A service that reopens its log, and then writes nothing for that many rotations, is no longer followed, and there's no warning.
+1. **Is it right to miss a line when a link's history can't be known?** If the log is a link to another folder, and both a new file at its target and a change to the link come between two reads, Linux doesn't say which was first. Reading that file could break rule 7, and leaving it could break rule 1. We leave it, since a wrong pass is the worse result.
 
 ## Rules that must always hold
 1. No line that's written to a watched log is missed, whether the log is rotated, truncated or renamed.
@@ -23,13 +18,13 @@ README.md ("One path for each log" and "Rotation") lists the cases in which rule
 
 ## Other rules
 - A line that's half written when the watch begins counts, whole, once it's finished. If its start was truncated away before the log was first watched, only the rest is seen.
-- Half a line is never joined to the start of another file. After a truncation it's dropped, unless the log was copied first, in which case the writer is taken to be carrying on.
+- Half a line is never joined to the start of another file. After a truncation it's dropped, unless the log was copied first, in which case the writer is taken to be carrying on. If it had died, the half is joined to the next writer's first line.
 - After a partial cut, what's left of a line that was cut in two is dropped, unless more was written before the cut was noticed.
 - A symbolic link is never a copy, whatever its name.
 - A different file that takes the log's name is all new, whatever it holds. That includes the new target of a symbolic link, and the result of `sed -i`.
 - A `fresh` step only skips lines. It still follows the files that were rotated during earlier steps.
 - A symbolic link is checked every 20 ms, so a target that it has for less time may be missed. So may a log that's rotated within that time in a folder that's new, or can't be watched.
-- Up to 128 files stay open for each log, and then the rotated file that has been quiet longest is closed, but never the one that was last written. A rotated file that's truncated after a new log has appeared is no longer followed.
+- Up to 128 files stay open for each log, and then the rotated file that has been quiet longest is closed without a warning, but never the one that was last written. A rotated file that's truncated, cut or overwritten after a new log has appeared is no longer followed.
 - A log that exists but can't be read, or isn't a regular file, fails its first step before the command starts. One that turns up unreadable later is tried again until the timeout, with a warning.
 - If there's a backlog when the time is up, reading goes on for up to a second more, and a line that's found then counts.
 - A result shows at most 200 bytes of the matched line, with control characters replaced. A line may be any length, and is held in memory until its newline.

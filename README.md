@@ -46,7 +46,7 @@ A value is the rest of its line, without the spaces around it. Blank lines, and 
 
 **One path for each log.** Steps are on the same log if their paths are the same apart from `.`, doubled slashes and the working folder. If two other paths lead to one file when the checklist starts, by a symbolic link, a hard link or `..`, the runbook is refused, and the message gives both. That includes a log that doesn't exist yet, if its folder does. A link that's made during the run isn't noticed, and nor is a path through a folder that's missing or can't be entered at the start. One line can then end two waits.
 
-**Commands.** A step also fails if its command fails before the line comes, or within a second after. Add `|| true` to leave it to the wait. A command that's still running after that second is left running, even when the checklist ends, so it may be the service itself. Only the command of a step that fails or is interrupted is stopped, and only if its `sh` is still running. Its whole process group gets SIGTERM, and what's left of that gets SIGKILL 5 s later.
+**Commands.** A step also fails if its command fails before the line comes, or within a second after. Add `|| true` to leave it to the wait. A command that's still running after that second is left running, even when the checklist ends, so it may be the service itself. Only the command of a step that fails or is interrupted is stopped, and only if its `sh` is still running, so what `restart &` left in the background carries on. Its whole process group gets SIGTERM, and what's left of that gets SIGKILL 5 s later.
 
 ## Rotation
 - **Renamed or removed.** The old file is still read, under any name, since the service may not have reopened its log yet. Each file that then takes the name is read from its start, even if it's been renamed again by then.
@@ -69,6 +69,7 @@ Changes are read as soon as they're reported, but Linux doesn't make a writer wa
 **An old line, or another file's, can count,** and so end a wait wrongly:
 - If a copy of the log is given the log's name, as by `sed -i`.
 - If the log is copied over a file that was rotated by a rename during this run. That file has to have been empty, or hold just what the log starts with, or not have been read since the rename.
+- If the log is trimmed in place, as by `tail -n 1000 log > t; cat t > log`, or changed by `fallocate`.
 - If the log is cut to under 4 KB, or is under 4 KB and gets a `touch -m`, or bytes that were already read are overwritten. A plain `touch` is harmless.
 - If an unrelated file with a copy's name is created just as an empty log is first written, or just as a log is truncated. So `node.2` can be mistaken for a copy of `node`, though `node-2` can't.
 
