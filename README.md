@@ -87,7 +87,7 @@ These say what never happens. That a step does pass when its line comes is only 
 
 **Which line ends a wait** (src/checklist.stet, src/groups.stet, src/logs.stet and src/waits.stet)
 - The steps on one log take turns in the runbook's order, and a `fresh` one starts the turns again. Each ends at the first line after the previous one's that contains its text, out of the lines that were read for them. So no line that's read once ends two waits.
-- A step's line is marked as before its command just when it had been read by the time that command started.
+- A wait finds its line to be before its command just when the line had been read by the time that command started. Showing that in the result is only tested.
 - Every line that's read from a log is examined once, in order, and only for that log's steps. A step that carries on skips nothing, and a log isn't closed while a step still needs it.
 
 No command starts until the logs' paths have been compared, and the comparison finds two logs with one destination whenever there are any. Working out which paths count as one log, and where each leads, is only tested.

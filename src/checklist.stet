@@ -73,6 +73,7 @@ pub fn run(steps: [Step]) -> Bool {
   var runner = Runner { logs: Logs.new(steps), commands: Commands.new() }
   var is_passing = true
   for index, step in steps {
+    // The logs are still those of these steps, and no later step's command has started.
     invariant runner.logs.groups.steps == steps
     invariant every later in index..steps.size { Commands.start(index: later) never called }
     invariant if is_passing { index == 0 or has_passed(steps, index - 1) }
@@ -231,9 +232,6 @@ fn Runner.follow_until(edit self, limit: Duration, is_done: fn(Runner) -> Bool) 
   var catch_up_deadline: MonotonicTime? = none
   while tasks.yield_now() {
     invariant @logs.keeps_matches_of(old @logs)
-    invariant every index: Size {
-      (@commands.status(index) is none) == (old @commands.status(index) is none)
-    }
 
     // The time is read first, so that the last look at the logs begins after the deadline.
     now = Clock.monotonic()

@@ -57,6 +57,7 @@ pub fn Groups.new(steps: [Step], logs: [Text]) -> Groups {
       every each in group.steps { each < index }
     }
 
+    // The claims of Groups hold of the steps so far.
     invariant are_all_placed(groups, index)
     invariant every group in groups { is_on_one_log(group, logs) }
     invariant are_in_order(groups)
